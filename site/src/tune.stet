@@ -1,0 +1,55 @@
+// A tune, together with a way to play it. No Tune can be made without one.
+import ./bellows { capacity, starting_air, ticks_per_step }
+import ./chart { Direction, Pitch, offers }
+
+// An eighth note's worth of the melody. A tied step carries its note on into the next.
+pub data Step { pitch: Pitch, is_tied: Bool = false }
+
+pub data Note { pitch: Pitch, start: Int, length: Int }
+
+// The plan has a direction for each step.
+pub type Tune { pub readonly steps: List<Step>, pub readonly plan: List<Direction> }
+  claim is_playable(@steps, @plan)
+
+// The plan offers every note, and never brings the bellows to either limit.
+pub spec fn is_playable(steps: [Step], plan: [Direction]) -> Bool {
+  plan.size == steps.size
+    and (every i in 0..steps.size { offers(plan[i], steps[i].pitch) })
+    and (every i in 0..=steps.size { 0 < air_after(plan[..i]) < capacity })
+}
+
+pub spec fn air_after(plan: [Direction]) -> Int {
+  starting_air + ticks_per_step * (plan.count(it => it == :pull) - plan.count(it => it == :push))
+}
+
+pub fn Tune.checked(steps: [Step], plan: [Direction]) -> Tune? {
+  claim (result is not none) == is_playable(steps, plan)
+  claim if result is some(tune) { tune.steps == steps and tune.plan == plan }
+
+  if plan.size != steps.size { return none }
+  var air = starting_air
+  for i, direction in plan {
+    air += if direction == :pull { ticks_per_step } else { -ticks_per_step }
+    if not offers(direction, steps[i].pitch) or air <= 0 or air >= capacity { return none }
+  }
+
+  Tune { steps, plan }
+}
+
+pub fn Tune.ticks(self) -> Int { @steps.size * ticks_per_step }
+
+// Whether this step is the last of its note.
+pub fn Tune.ends_note(self, step: Int) -> Bool {
+  not @steps[step].is_tied or step == @steps.size - 1
+}
+
+pub fn Tune.notes(self) -> List<Note> {
+  var notes = List<Note>(), start = 0
+  for i, step in @steps {
+    if not @ends_note(i) { continue }
+    notes.push(Note { pitch: step.pitch, start, length: i + 1 - start })
+    start = i + 1
+  }
+
+  notes
+}
