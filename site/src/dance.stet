@@ -1,0 +1,46 @@
+// The night's dances, from the easiest to the hardest.
+
+// A melody is built from cells, each of which stays on one chord.
+// - `tick_micros` is how long a tick lasts.
+// - `beat`, `cell` and `bar` are lengths in steps, and `counts` is the beats in the count-in.
+// - `easing` is the percentage of chord changes that are led by a note that goes either way.
+// - `leak` is how fast the sea comes in, as a percentage of what the best plan pumps out.
+pub table Dance | title: Str | meter: Str | tick_micros: Int | beat: Int | cell: Int | bar: Int
+    | counts: Int | easing: Int | leak: Int {
+  waltz | "Waltz" | "3/4" | 4500 | 2 | 6 | 6 | 3 | 100 | 45
+  march | "March" | "4/4" | 4500 | 2 | 4 | 8 | 4 | 100 | 58
+  polka | "Polka" | "2/4" | 3900 | 2 | 4 | 4 | 4 | 85  | 68
+  jig   | "Jig"   | "6/8" | 3600 | 3 | 3 | 6 | 4 | 70  | 76
+  reel  | "Reel"  | "4/4" | 3100 | 2 | 4 | 8 | 4 | 55  | 84
+}
+
+// The ways to fill a cell. Each digit is a note's length in steps.
+pub table Dance.rhythms(self) -> List<Text> {
+  :waltz => ["222", "222", "42", "312", "2112", "2211"]
+  :march => ["22", "22", "31", "211", "211", "112"]
+  :polka => ["211", "112", "112", "1111", "1111", "22"]
+  :jig   => ["111", "111", "111", "21"]
+  :reel  => ["1111", "1111", "1111", "211"]
+}
+
+// The order in which the tune's two parts are played.
+pub table Dance.form(self) -> Text {
+  :waltz => "AB"
+  :march => "ABA"
+  else   => "AABB"
+}
+
+pub fn Dance.next(self) -> Dance? { Dance.all.get(Int(self) + 1) }
+
+pub fn Dance.count_in_steps(self) -> Int { @counts * @beat }
+
+// What the left hand plays on a step.
+pub type LeftHand = bass | chord | rest
+
+pub table Dance.oom_pah(self) -> List<LeftHand> {
+  :waltz => [:bass, :bass, :chord, :rest, :chord, :rest]
+  :march => [:bass, :bass, :chord, :rest]
+  :polka => [:bass, :chord]
+  :jig   => [:bass, :bass, :chord]
+  :reel  => [:bass, :rest, :chord, :rest]
+}
