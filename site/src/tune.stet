@@ -22,6 +22,25 @@ pub spec fn air_after(plan: [Direction]) -> Int {
   starting_air + ticks_per_step * (plan.count(it => it == :pull) - plan.count(it => it == :push))
 }
 
+// Where the plan has the bellows at any tick, including those inside a step.
+pub spec fn planned_air(tune: Tune, tick: Int) -> Int {
+  step = tick / ticks_per_step
+  into_step = tick % ticks_per_step
+  air_after(tune.plan[..step]) + if tune.plan.get(step) == :pull { into_step } else { -into_step }
+}
+
+// A plan is only checked between its steps, but that's enough for every tick.
+pub proof fn plan_has_room(tune: Tune, tick: Int) {
+  require 0 <= tick < tune.steps.size * ticks_per_step
+
+  spec step = tick / ticks_per_step
+  spec change = if tune.plan[step] == :pull { 1 } else { -1 }
+  claim 0 < planned_air(tune, tick) < capacity
+  claim planned_air(tune, tick + 1) == planned_air(tune, tick) + change
+
+  prove air_after(tune.plan[..step + 1]) == air_after(tune.plan[..step]) + change * ticks_per_step
+}
+
 pub fn Tune.checked(steps: [Step], plan: [Direction]) -> Tune? {
   claim (result is not none) == is_playable(steps, plan)
   claim if result is some(tune) { tune.steps == steps and tune.plan == plan }

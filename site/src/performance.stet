@@ -1,0 +1,133 @@
+// One playing of a tune, a tick at a time.
+import ./bellows { Air, Bellows, capacity, ticks_per_step }
+import ./cellar { Depth, brim, depth_after, starting_depth }
+import ./chart { Direction, Pitch, finger, offers }
+import ./crowd { Crowd, Hearing, Verdict, full_floor }
+import ./tune { Tune, plan_has_room, planned_air }
+
+pub type Ending = finished | flooded | deserted
+
+// The ticks from one turn of the bellows to the next, including any spent at a limit.
+pub data Stroke { direction: Direction, start: Int, air: Air, ticks: Int = 0, drops: Int = 0 }
+
+pub type Performance {
+  pub readonly tune: Tune,
+  // The drops that come in at each tick.
+  pub readonly leak: Size,
+  pub readonly tick: Int = 0,
+  pub readonly bellows: Bellows = Bellows(),
+  // What the right hand sounded in the latest tick.
+  pub readonly heard: Pitch? = none,
+  pub readonly depth: Depth = starting_depth,
+  pub readonly pumped: Int = 0,
+  pub readonly silent_ticks: Int = 0,
+  pub readonly crowd: Crowd = Crowd(),
+  // There's one for each note that has ended.
+  pub readonly verdicts: List<Verdict> = [],
+  pub readonly strokes: List<Stroke> = [],
+  hearing: Hearing = Hearing {},
+}
+  claim 0 <= @tick <= @tune.steps.size * ticks_per_step
+
+pub fn Performance.new(tune: Tune, leak: Size) -> Performance { Performance { tune, leak } }
+
+pub fn Performance.ending(self) -> Ending? {
+  if @depth == brim { return Ending.flooded }
+  if @crowd.dancers == 0 { return Ending.deserted }
+  if @tick == @tune.ticks() { return Ending.finished }
+  none
+}
+
+// The step that the next tick is in.
+pub fn Performance.step(self) -> Int { @tick / ticks_per_step }
+
+pub fn Performance.right_notes(self) -> Int { @verdicts.count(verdict => verdict == :right) }
+
+pub fn Performance.play(edit self, direction: Direction) {
+  require @tick < @tune.ticks()
+  spec wanted = old @tune.steps[old @step()].pitch
+  spec is_at_limit = old @bellows.air == if direction == :push { 0 } else { capacity }
+
+  // Bellows at a limit are silent and lift nothing, while the flood rises.
+  claim (@heard is none) == is_at_limit
+  claim if is_at_limit {
+    @pumped == old @pumped and @depth == min(brim, old @depth + @leak)
+  }
+
+  // Any other pitch is on the chart for this direction, and is the right one if it can be.
+  claim if @heard is some(pitch) {
+    offers(direction, pitch) and (pitch == wanted) == offers(direction, wanted)
+  }
+
+  // The cellar loses just the water that's counted as pumped.
+  claim @depth == max(0, min(brim, old @depth + @leak - (@pumped - old @pumped)))
+
+  note = @tune.steps[@step()].pitch
+  has_air = @bellows.room(direction) > 0
+  @heard = if has_air { finger(note, direction).pitch(direction) } else { none }
+  @pump(direction)
+  @listen(note)
+  @tick += 1
+  if @tick % ticks_per_step == 0 and @tune.ends_note(@step() - 1) { @judge_note() }
+}
+
+fn Performance.pump(edit self, direction: Direction) {
+  if @strokes.last()?.direction != direction {
+    @strokes.push(Stroke { direction, start: @tick, air: @bellows.air })
+  }
+
+  lifted = @bellows.work(direction)
+  @pumped += lifted
+  @depth = depth_after(@depth, @leak, lifted)
+  edit stroke = @strokes[@strokes.size - 1]
+  stroke.ticks += 1
+  stroke.drops += lifted
+}
+
+fn Performance.listen(edit self, wanted: Pitch) {
+  if @heard is none {
+    @hearing.silent += 1
+    @silent_ticks += 1
+  } else if @heard == wanted {
+    @hearing.right += 1
+  } else {
+    @hearing.wrong += 1
+  }
+}
+
+fn Performance.judge_note(edit self) {
+  verdict = @hearing.verdict()
+  @verdicts.push(verdict)
+  @crowd.hear(verdict)
+  @hearing = Hearing {}
+}
+
+// The direction that the tune's own plan takes at the next tick.
+pub fn Performance.planned_direction(self) -> Direction { @tune.plan[@step()] }
+
+// Plays the tune by its plan. This ties the check of a tune to the game itself.
+pub fn rehearse(tune: Tune, leak: Size) -> Performance {
+  claim result.tick == tune.ticks() or result.depth == brim
+  claim result.silent_ticks == 0 and result.crowd.dancers == full_floor
+  claim every verdict in result.verdicts { verdict == :right }
+
+  var rehearsal = Performance(tune, leak)
+  while rehearsal.ending() is none {
+    invariant identical(rehearsal.tune, tune) and rehearsal.is_flawless()
+    invariant rehearsal.bellows.air == planned_air(tune, rehearsal.tick)
+
+    proof plan_has_room(tune, rehearsal.tick)
+    rehearsal.play(rehearsal.planned_direction())
+  }
+
+  rehearsal
+}
+
+spec fn Performance.is_flawless(self) -> Bool {
+  @silent_ticks == 0
+    and @crowd.dancers == full_floor
+    and @hearing.right >= 0
+    and @hearing.wrong == 0
+    and @hearing.silent == 0
+    and every verdict in @verdicts { verdict == :right }
+}
