@@ -3,7 +3,7 @@
 pub const full_floor = 8
 
 // This many right notes in a row bring one dancer back.
-pub const notes_to_return = 8
+pub const notes_to_return = 6
 
 pub type Verdict = right | wrong | silent
 

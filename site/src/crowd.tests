@@ -4,13 +4,13 @@ test "a note has to be right for more than half of its length" {
   expect Hearing { right: 25, wrong: 15, silent: 20 }.verdict() == :silent
 }
 
-test "a slip costs a dancer, and eight right notes in a row win one back" {
+test "a slip costs a dancer, and six right notes in a row win one back" {
   var crowd = Crowd()
   for _ in 0..13 { crowd.hear(:right) }
   expect crowd.dancers == 8
   crowd.hear(:wrong)
   crowd.hear(:silent)
-  for _ in 0..7 { crowd.hear(:right) }
+  for _ in 0..5 { crowd.hear(:right) }
   expect crowd.dancers == 6
   crowd.hear(:right)
   expect crowd.dancers == 7

@@ -1,0 +1,67 @@
+// Everything about one dance that's settled before it's played.
+import random
+
+import ./bellows { drops_per_pint, pints }
+import ./cellar { brim, starting_depth }
+import ./composer
+import ./dance { Dance }
+import ./mode { Mode }
+import ./performance { Performance, rehearse }
+import ./titles
+import ./tune { Note, Tune }
+
+pub const last_number = 99_999
+
+// A tune that yields less than this has too few long strokes to be any fun.
+const least_drops_per_step = drops_per_pint * 5 / 4
+
+// A dance and a number always give the same gig, so a link can name one.
+pub type Number = Int where 1 <= it <= last_number
+
+pub type Gig {
+  pub readonly dance: Dance,
+  pub readonly number: Number,
+  pub readonly title: Text,
+  pub readonly mode: Mode,
+  pub readonly notes: List<Note>,
+  // How the tune goes when it's played by its plan. The page calls this player the old hand.
+  pub readonly model: Performance,
+}
+  // The sea does come in, and yet the dance can be finished without a slip.
+  claim @model.leak > 0 and @model.ending() == :finished
+  claim @model.silent_ticks == 0 and every verdict in @model.verdicts { verdict == :right }
+
+pub fn Gig.new(dance: Dance, number: Number) -> Gig {
+  var rng = random.stream(number, Int(dance))
+  title = titles.make_up(edit rng)
+  mode = composer.pick(edit rng, Mode.all)
+  loop {
+    tune = composer.compose(dance, mode, edit rng)
+    best = rehearse(tune, 0).pumped
+    leak = (brim - starting_depth + best * dance.demand / 100) / tune.ticks()
+    if best < least_drops_per_step * tune.steps.size or leak <= 0 { continue }
+
+    // If a tune's long strokes all come late, even its plan may be flooded before it reaches them.
+    model = rehearse(tune, leak)
+    if model.ending() == :finished {
+      return Gig { dance, number, title, mode, notes: tune.notes(), model }
+    }
+  }
+}
+
+pub fn Gig.begin(self) -> Performance { Performance(@model.tune, @model.leak) }
+
+pub type Star = finish | melody | water
+
+// The second star takes 95% of the notes, and the third takes 90% of the old hand's water.
+pub fn Gig.notes_for_star(self) -> Int { (@notes.size * 95).ceil_div(100) }
+pub fn Gig.pints_for_star(self) -> Int { pints(@model.pumped) * 90 / 100 }
+
+pub fn Gig.stars(self, performance: Performance) -> List<Star> {
+  if performance.ending() != :finished { return [] }
+  Star.all.filter(star => match star {
+    :finish => true
+    :melody => performance.right_notes() >= @notes_for_star()
+    :water => pints(performance.pumped) >= @pints_for_star()
+  })
+}

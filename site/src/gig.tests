@@ -1,0 +1,77 @@
+import ./bellows { ticks_per_step }
+import ./chart { Direction, needed_direction }
+import ./performance { Ending }
+
+fn play_through(gig: Gig, choose: fn(Performance) -> Direction) -> Performance {
+  var performance = gig.begin()
+  while performance.ending() is none { performance.play(choose(performance)) }
+  performance
+}
+
+fn alternate(performance: Performance, steps: Int) -> Direction {
+  // The first stroke starts from the middle, so it's half as long.
+  if (performance.step() + steps / 2) / steps % 2 == 0 { :pull } else { :push }
+}
+
+// A newcomer doesn't plan. They turn for the next marked note when it's almost on them, or when
+// they're about to run out of air.
+fn newcomer(performance: Performance) -> Direction {
+  direction = performance.bellows.direction
+  for tick in [performance.tick, performance.tick + ticks_per_step / 2] {
+    step = performance.tune.steps.get(tick / ticks_per_step) else continue
+    if needed_direction(step.pitch) is some(needed) { return needed }
+  }
+
+  if performance.bellows.room(direction) < 20 { direction.reversed() } else { direction }
+}
+
+test "any number gives a gig whose plan earns every star" (dance: Dance, number: Number) {
+  set_time_limit(120s)
+  gig = Gig(dance, number)
+  performance = play_through(gig, it => it.planned_direction())
+  expect gig.stars(performance) == Star.all
+  expect performance.right_notes() == gig.notes.size
+}
+
+test "following the plan 60 ms early or late still earns every star" {
+  gig = Gig(each(Dance.all), each(1..=4))
+  lag = each(-60_000, 60_000) / gig.dance.tick_micros
+  plan = gig.model.tune.plan
+  performance = play_through(gig, it => plan[((it.tick - lag) / 60).clamp(0, plan.size - 1)])
+  expect gig.stars(performance) == Star.all
+}
+
+test "doing nothing, or jiggling the bellows, loses" {
+  gig = Gig(each(Dance.all), each(1..=4))
+  expect gig.stars(play_through(gig, _ => :pull)).is_empty()
+  expect gig.stars(play_through(gig, it => alternate(it, 1))).is_empty()
+}
+
+fn endings(dance: Dance, choose: fn(Performance) -> Direction) -> List<Ending?> {
+  List.filled_by(20, i => play_through(Gig(dance, i + 1), choose).ending())
+}
+
+test "long strokes that ignore the tune nearly always empty the floor" {
+  dance = each(Dance.all)
+  expect endings(dance, it => alternate(it, 12)).count(ending => ending == :deserted) >= 16
+}
+
+test "a newcomer gets through most waltzes, but has to plan ahead for some jigs" {
+  expect endings(:waltz, it => newcomer(it)).count(ending => ending == :finished) >= 16
+  expect endings(:jig, it => newcomer(it)).count(ending => ending == :flooded) >= 2
+}
+
+test "the stars for notes and for water are earned apart" {
+  gig = Gig(:waltz, 2)
+
+  // A twitch now and then is too short to spoil a note, but it breaks a stroke in two.
+  twitchy = play_through(gig, it => {
+    if it.tick % 1500 == 0 { it.planned_direction().reversed() } else { it.planned_direction() }
+  })
+
+  expect gig.stars(twitchy) == [:finish, :melody]
+
+  // The plan played a step late lifts as much, but it spoils too many notes.
+  plan = gig.model.tune.plan
+  expect gig.stars(play_through(gig, it => plan[max(0, it.step() - 1)])) == [:finish, :water]
+}
