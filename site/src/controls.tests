@@ -1,0 +1,72 @@
+import test_tabs { css, wait }
+
+import ./driving { count_in, is_pushing, numbers, open_waltz, play, wait_steps }
+
+with test_tabs
+
+test "holding a key pushes, and letting go pulls" {
+  key = each("space", "down")
+  tab = open_waltz()
+  count_in(tab)
+  expect not is_pushing(tab)
+  tab.key_down(key)
+  tab.key_repeat(key)
+  expect is_pushing(tab)
+  tab.key_up(key)
+  expect not is_pushing(tab)
+}
+
+test "the bellows open only when the pointer and the key have both let go" {
+  tab = open_waltz()
+  count_in(tab)
+  tab.point_at(css(".score"), 300.0, 100.0)
+  tab.pointer_down()
+  expect is_pushing(tab)
+  tab.key_down("space")
+  tab.pointer_up()
+  expect is_pushing(tab)
+  tab.key_up("space")
+  expect not is_pushing(tab)
+}
+
+test "two fingers hold until both are lifted, or the browser takes them" {
+  tab = open_waltz()
+  count_in(tab)
+  tab.finger_down(css(".score"), 100.0, 100.0)
+  tab.finger_down(css(".score"), 200.0, 100.0, finger: 2)
+  tab.finger_up()
+  expect is_pushing(tab)
+  tab.cancel_touch()
+  expect not is_pushing(tab)
+}
+
+test "Space starts the dance, and then doesn't press a button that has the focus" {
+  tab = open_waltz()
+  tab.press("space")
+  tab.focus("Pause")
+  tab.press("space")
+  expect tab.is_visible("Pause")
+}
+
+test "a pause stops the tune, which goes on from the same place after a count-in" {
+  tab = open_waltz()
+  count_in(tab)
+  play(tab, "vv^^")
+  tab.press("escape")
+  wait(5s)
+  expect numbers(tab, ".bead", "transform") == [128, 188]
+  count_in(tab, "Carry on")
+  play(tab, "^")
+  expect numbers(tab, ".bead", "transform") == [160, 176]
+}
+
+test "leaving the tab pauses the tune, and lets go of a held key" {
+  tab = open_waltz()
+  count_in(tab)
+  tab.key_down("space")
+  wait_steps(1)
+  tab.hide()
+  wait(5s)
+  tab.show()
+  expect tab.is_visible("Carry on") and not is_pushing(tab)
+}

@@ -1,0 +1,46 @@
+// Helpers for playing the page.
+import test_tabs { BrowserTab, css, open_tab, wait }
+
+// This waltz has 96 notes, and a step of it lasts 270 ms. It begins:
+//
+//     note    B- G E C♯- G-- C♯ B- G- E- C♯ B A- D-
+//     needs   .. ^ . ^^  ^^^ ^  .. ^^ .. ^  . .. vv
+pub fn open_waltz() -> BrowserTab {
+  tab = open_tab("/?dance=waltz&tune=2")
+  tab.set_frame_rate(20)
+  tab
+}
+
+pub fn wait_steps(steps: Int) { wait(270ms * steps) }
+
+// Presses a button that starts the count-in, and waits for the first note.
+pub fn count_in(tab: BrowserTab, button: Str = "Play") {
+  tab.click(button)
+  catch_up(tab)
+  wait(270ms * 6 + 1ms)
+}
+
+// Plays a step for each arrow, where "v" is a push and "^" is a pull, and then lets go.
+pub fn play(tab: BrowserTab, arrows: Str) {
+  var is_held = false
+  for arrow in arrows.bytes {
+    if arrow == 'v' and not is_held { tab.key_down("space") }
+    if arrow == '^' and is_held { tab.key_up("space") }
+    is_held = arrow == 'v'
+    wait_steps(1)
+  }
+
+  if is_held { tab.key_up("space") } else { catch_up(tab) }
+}
+
+// Any key event brings the game up to the present, without waiting for the next frame.
+pub fn catch_up(tab: BrowserTab) { tab.press("space") }
+
+pub fn is_pushing(tab: BrowserTab) -> Bool { tab.count(css(".bead.push")) == 1 }
+
+// The numbers in an attribute, such as a path or a transform, rounded.
+pub fn numbers(tab: BrowserTab, selector: Str, attribute: Str) -> List<Int> {
+  text = tab.attribute(css(selector), attribute) else panic("{selector} has no {attribute}")
+  words = text.replace("(", " ").replace(")", " ").split(' ').list()
+  words.filter_map(word => word.to_float()?.round().to_int())
+}

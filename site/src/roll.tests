@@ -1,0 +1,48 @@
+import test_tabs { css }
+
+import ./driving { count_in, numbers, open_waltz, play }
+
+with test_tabs
+
+test "the notes are shown in order, each with the direction that it needs" {
+  tab = open_waltz()
+  expect tab.texts(css(".note"))[..8] == ["B", "G", "E", "C♯", "G", "C♯", "B", "G"]
+  expect tab.texts(css(".note.push")).all(letter => letter == "D" or letter == "F♯")
+  expect tab.texts(css(".note.pull"))[..4] == ["G", "C♯", "G", "C♯"]
+  expect tab.texts(css(".note.either"))[..4] == ["B", "E", "B", "E"]
+  expect tab.count(css(".note.push")) > 0 and tab.count(css(".either .band")) == 0
+
+  // The fifth note starts at step 6 and lasts 3 steps, and a step is 32 wide.
+  expect numbers(tab, ".note:nth-of-type(5)", "transform") == [192]
+  expect numbers(tab, ".note:nth-of-type(5) .band", "width") == [96]
+}
+
+// The lane runs from 272, when shut, up to 104, so a step of air is 12 high.
+test "the track follows the strokes, and the forecast ends where the air will" {
+  tab = open_waltz()
+  expect numbers(tab, ".bead", "transform") == [0, 188]
+  count_in(tab)
+  play(tab, "vv^^^^")
+  expect numbers(tab, ".bead", "transform") == [192, 164]
+  expect numbers(tab, ".scroll", "transform") == [140 - 192]
+  expect numbers(tab, ".leg.lifting", "d") == [160, 176, 192, 164]
+  expect numbers(tab, ".forecast", "d") == [192, 164, 352, 104]
+
+  tab.key_down("space")
+  expect numbers(tab, ".out-of-air", "transform") == [480, 272]
+  expect numbers(tab, ".first-water", "transform") == [288, 200]
+}
+
+test "a wrong note is marked, and so are those that had no air" {
+  tab = open_waltz()
+  count_in(tab)
+  play(tab, "vvv^")
+  expect tab.texts(css(".note.wrong")) == ["G"]
+  expect tab.texts(css(".note.right")) == ["B", "E"]
+  expect not tab.is_visible("Out of air! Hold")
+
+  // The bellows are fully open at step 13, which is halfway through a G.
+  play(tab, "^".repeat(12))
+  expect tab.is_visible("Out of air! Hold")
+  expect tab.texts(css(".note.silent")) == ["G", "E"]
+}

@@ -1,0 +1,112 @@
+// The dance that's on the page, and the clock that drives it.
+import router
+
+import ./bellows { ticks_per_step }
+import ./chart { Direction }
+import ./dance { Dance }
+import ./gig { Gig, Number, last_number }
+
+// If the page freezes for longer than this, the tune waits for it.
+const longest_frame_ms = 250.0
+
+pub type Phase = ready | playing | paused | over
+
+// Something that's holding the bellows in. They open again only once every grip has let go.
+pub type Grip = key(Text) | pointer(Int)
+
+pub var current = gig_in_address()
+pub var performance = @current.begin()
+pub var phase = Phase.ready
+
+// The ticks that are left before the tune starts, or goes on after a pause.
+pub var count_in = full_count_in()
+
+var grips: List<Grip> = []
+
+// The time of the latest tick, on the frames' clock.
+var ticked_at: F64? = none
+
+pub live direction = if @grips.is_empty() { Direction.pull } else { Direction.push }
+
+// Where the playhead is in the tune, in ticks.
+pub live playhead = @performance.tick - @count_in
+
+fn gig_in_address() -> Gig {
+  dance = Dance.from_name(router.query("dance") else "") else :waltz
+  number = Number.of(router.query("tune")?.to_int() else 0) else random_number()
+  Gig(dance, number)
+}
+
+fn random_number() -> Number { 1 + Random.below(last_number) }
+
+fn full_count_in() -> Int { @current.dance.count_in_steps() * ticks_per_step }
+
+pub fn stop() {
+  @performance = @current.begin()
+  @count_in = full_count_in()
+  @grips = []
+  @phase = :ready
+}
+
+pub fn start() {
+  stop()
+  resume()
+}
+
+pub fn pause() {
+  if @phase != :playing { return }
+  @count_in = full_count_in()
+  @grips = []
+  @phase = :paused
+}
+
+pub fn resume() {
+  @ticked_at = none
+  @phase = :playing
+}
+
+// The tune first catches up to the event, so that a turn lands when it was made and not at a frame.
+pub fn hold(grip: Grip, time: F64) {
+  catch_up(time)
+  if @phase == :playing and not @grips.has(grip) { @grips.push(grip) }
+}
+
+pub fn let_go(grip: Grip, time: F64) {
+  catch_up(time)
+  @grips.retain(other => other != grip)
+}
+
+task keep_time {
+  run while @phase == :playing
+
+  loop { catch_up(await Window.next_frame()) }
+}
+
+// A key that's let go in another window is never reported, and a hidden tab gets no frames.
+task pause_when_away {
+  loop {
+    await Window.wait_for(["blur", "visibilitychange"])
+    pause()
+  }
+}
+
+fn catch_up(now: F64) {
+  tick_ms = F64(@current.dance.tick_micros) / 1000.0
+  var time = max(@ticked_at else now, now - longest_frame_ms)
+  while @phase == :playing and time + tick_ms <= now {
+    time += tick_ms
+    tick()
+  }
+
+  @ticked_at = time
+}
+
+fn tick() {
+  if @count_in > 0 {
+    @count_in -= 1
+    return
+  }
+
+  @performance.play(@direction)
+  if @performance.ending() is not none { @phase = :over }
+}
