@@ -2,6 +2,10 @@
 import ./controls { Surface }
 import ./roll { Roll }
 import ./session
+import ./speaker { Speaker }
+import ./synth { Synth }
+
+with Speaker = Synth {}
 
 view Page() {
   <main

@@ -1,6 +1,19 @@
 // Helpers for playing the page.
 import test_tabs { BrowserTab, css, open_tab, wait }
 
+import ./speaker { Effect, Hand, Speaker }
+
+// A speaker that makes no sound. A test can read its calls, and needs no real browser.
+pub data Earpiece {}
+
+pub Earpiece is Speaker {
+  fn wake(self) {}
+  fn set_muted(self, _is_muted: Bool) {}
+  fn press(self, _hand: Hand, _reeds: List<Int>, _time: F64) {}
+  fn make(self, _effect: Effect, _time: F64) {}
+  fn pour(self, _gush: F64) {}
+}
+
 // This waltz has 96 notes, and a step of it lasts 270 ms. It begins:
 //
 //     note    B- G E C♯- G-- C♯ B- G- E- C♯ B A- D-

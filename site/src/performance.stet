@@ -1,7 +1,7 @@
 // One playing of a tune, a tick at a time.
-import ./bellows { Air, Bellows, capacity, ticks_per_step }
+import ./bellows { Air, Bellows, capacity, flow, ticks_per_step }
 import ./cellar { Depth, brim, depth_after, starting_depth }
-import ./chart { Direction, Pitch, finger, offers }
+import ./chart { Direction, Key, Pitch, finger, offers }
 import ./crowd { Crowd, Hearing, Verdict, full_floor }
 import ./tune { Tune, plan_has_room, planned_air }
 
@@ -28,6 +28,7 @@ pub type Performance {
   hearing: Hearing = Hearing {},
 }
   claim 0 <= @tick <= @tune.steps.size * ticks_per_step
+  claim if @heard is some(pitch) { offers(@bellows.direction, pitch) }
 
 pub fn Performance.new(tune: Tune, leak: Size) -> Performance { Performance { tune, leak } }
 
@@ -40,6 +41,11 @@ pub fn Performance.ending(self) -> Ending? {
 
 // The step that the next tick is in.
 pub fn Performance.step(self) -> Int { @tick / ticks_per_step }
+
+// How hard water is coming out of the pipe, from 0 to 1.
+pub fn Performance.gush(self) -> F64 {
+  if @heard is none { 0.0 } else { F64(flow(@bellows.travel)) / F64(flow(capacity)) }
+}
 
 pub fn Performance.right_notes(self) -> Int { @verdicts.count(verdict => verdict == :right) }
 
@@ -63,19 +69,18 @@ pub fn Performance.play(edit self, direction: Direction) {
   claim @depth == max(0, min(brim, old @depth + @leak - (@pumped - old @pumped)))
 
   note = @tune.steps[@step()].pitch
-  has_air = @bellows.room(direction) > 0
-  @heard = if has_air { finger(note, direction).pitch(direction) } else { none }
-  @pump(direction)
+  @squeeze(direction, finger(note, direction))
   @listen(note)
   @tick += 1
   if @tick % ticks_per_step == 0 and @tune.ends_note(@step() - 1) { @judge_note() }
 }
 
-fn Performance.pump(edit self, direction: Direction) {
+fn Performance.squeeze(edit self, direction: Direction, key: Key) {
   if @strokes.last()?.direction != direction {
     @strokes.push(Stroke { direction, start: @tick, air: @bellows.air })
   }
 
+  @heard = if @bellows.room(direction) > 0 { key.pitch(direction) } else { none }
   lifted = @bellows.work(direction)
   @pumped += lifted
   @depth = depth_after(@depth, @leak, lifted)

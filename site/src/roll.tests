@@ -1,8 +1,9 @@
 import test_tabs { css }
 
-import ./driving { count_in, numbers, open_waltz, play }
+import ./driving { Earpiece, count_in, numbers, open_waltz, play }
+import ./speaker { Speaker }
 
-with test_tabs
+with test_tabs, Speaker = Earpiece {}
 
 test "the notes are shown in order, each with the direction that it needs" {
   tab = open_waltz()

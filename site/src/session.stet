@@ -1,10 +1,12 @@
 // The dance that's on the page, and the clock that drives it.
 import router
 
+import ./band
 import ./bellows { ticks_per_step }
 import ./chart { Direction }
 import ./dance { Dance }
 import ./gig { Gig, Number, last_number }
+import ./speaker { Speaker }
 
 // If the page freezes for longer than this, the tune waits for it.
 const longest_frame_ms = 250.0
@@ -42,6 +44,7 @@ fn random_number() -> Number { 1 + Random.below(last_number) }
 fn full_count_in() -> Int { @current.dance.count_in_steps() * ticks_per_step }
 
 pub fn stop() {
+  pause()
   @performance = @current.begin()
   @count_in = full_count_in()
   @grips = []
@@ -55,12 +58,14 @@ pub fn start() {
 
 pub fn pause() {
   if @phase != :playing { return }
+  band.hush(@ticked_at else 0.0)
   @count_in = full_count_in()
   @grips = []
   @phase = :paused
 }
 
 pub fn resume() {
+  Speaker.wake()
   @ticked_at = none
   @phase = :playing
 }
@@ -95,18 +100,23 @@ fn catch_up(now: F64) {
   var time = max(@ticked_at else now, now - longest_frame_ms)
   while @phase == :playing and time + tick_ms <= now {
     time += tick_ms
-    tick()
+    tick(time)
   }
 
   @ticked_at = time
 }
 
-fn tick() {
+fn tick(time: F64) {
   if @count_in > 0 {
+    band.count(@current.dance, @count_in, time)
     @count_in -= 1
     return
   }
 
   @performance.play(@direction)
-  if @performance.ending() is not none { @phase = :over }
+  band.follow(@current, @performance, time)
+  if @performance.ending() is some(ending) {
+    band.finish(ending, time)
+    @phase = :over
+  }
 }

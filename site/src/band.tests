@@ -1,0 +1,63 @@
+import test_tabs { wait }
+
+import ./driving { Earpiece, count_in, open_waltz, play }
+import ./speaker { Hand }
+
+with test_tabs, Speaker = Earpiece {}
+
+fn presses(hand: Hand) -> List<List<Int>> {
+  Speaker.press.calls.filter(call => call.args.hand == hand).map(call => call.args.reeds)
+}
+
+fn struck(hand: Hand) -> List<List<Int>> { presses(hand).filter(reeds => not reeds.is_empty()) }
+
+fn is_quiet() -> Bool {
+  Hand.all.all(hand => presses(hand).last()?.is_empty() else true)
+    and (Speaker.pour.calls.last()?.args.gush else 0.0) == 0.0
+}
+
+test "the right strokes sound the tune, over a bass that follows the bellows" {
+  tab = open_waltz()
+  count_in(tab)
+  expect Speaker.make.calls.map(call => call.args.effect) == [:count, :count, :count]
+  play(tab, "vv^^^^")
+
+  // That's B G E C♯, over a low D and then two E minor chords.
+  expect struck(:right) == [[83], [79], [76], [73]]
+  expect struck(:left) == [[38], [52, 55, 59], [52, 55, 59]]
+}
+
+test "pushing on a G sounds the A that shares its key, until the bellows turn" {
+  tab = open_waltz()
+  count_in(tab)
+  tab.key_down("space")
+  wait(640ms)
+  tab.key_up("space")
+  wait(100ms)
+  expect struck(:right) == [[83], [81], [79]]
+}
+
+test "notes are timed by the tune and not by the frames" {
+  tab = open_waltz()
+  count_in(tab)
+  play(tab, "^^^^^^")
+  onsets = Speaker.press.calls.filter(it => it.args.hand == :right and not it.args.reeds.is_empty())
+  expect onsets.map(it => (it.args.time - onsets[0].args.time).round())
+    == [0.0, 540.0, 810.0, 1080.0]
+}
+
+test "everything falls silent at a limit, and on a pause" {
+  tab = open_waltz()
+  count_in(tab)
+  play(tab, "^^^^^^")
+  wait(100ms)
+  expect not is_quiet()
+  wait(300ms)
+  expect is_quiet()
+
+  tab.key_down("space")
+  wait(100ms)
+  expect not is_quiet()
+  tab.press("escape")
+  expect is_quiet()
+}
