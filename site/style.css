@@ -16,7 +16,18 @@
   --font-heading: "Iowan Old Style", "Palatino Linotype", Palatino, Georgia, "Liberation Serif", serif;
 }
 
-body { margin: 0; background: var(--night); color: var(--cream); }
+body { margin: 0; }
 
-.score { height: 292px; background: var(--panel); }
-.is-playing .score { touch-action: none; user-select: none; }
+.game {
+  display: grid;
+  grid-template: auto minmax(13rem, 1fr) auto auto auto / minmax(0, 1fr);
+  min-height: 100dvh;
+  max-width: 110rem;
+  margin: 0 auto;
+  background: var(--night);
+  color: var(--cream);
+}
+
+.stage { position: relative; overflow: hidden; }
+.score { height: clamp(10rem, 31dvh, 19rem); background: var(--panel); }
+.is-playing :is(.stage, .score) { touch-action: none; user-select: none; cursor: pointer; }

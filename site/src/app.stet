@@ -1,6 +1,7 @@
 // A game in which the player pushes and pulls an accordion that's also a cellar's pump.
 import ./controls { Surface }
 import ./roll { Roll }
+import ./scene { Scene }
 import ./session
 import ./speaker { Speaker }
 import ./synth { Synth }
@@ -14,6 +15,7 @@ view Page() {
     on.keyup={controls.key_up(event)}
   >
     <header><h1>"The Bilge Accordion"</h1></header>
+    <Surface class="stage"><Scene/></Surface>
     <div class="bar">
       <h2>{session.current.title}</h2>
       match session.phase {

@@ -1,0 +1,2 @@
+.layer { position: absolute; inset: 0; width: 100%; height: 100%; }
+.moving { will-change: transform; }
