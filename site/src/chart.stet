@@ -32,18 +32,19 @@ pub table Pitch | midi: Int | letter: Str {
 
 pub type Row = outer | inner
 
-pub table Key | row: Row | push: Pitch | pull: Pitch {
-  outer1      | :outer   | :d4         | :e4
-  outer2      | :outer   | :f_sharp4   | :g4
-  outer3      | :outer   | :a4         | :b4
-  outer4      | :outer   | :d5         | :c_sharp5
-  outer5      | :outer   | :f_sharp5   | :e5
-  outer6      | :outer   | :a5         | :g5
-  outer7      | :outer   | :d6         | :b5
-  inner1      | :inner   | :e4         | :c_sharp4
-  inner2      | :inner   | :b4         | :a4
-  inner3      | :inner   | :e5         | :a5
-  inner4      | :inner   | :b5         | :c_sharp6
+// A key's place is how far along its row it is, in half keys, since the rows are staggered.
+pub table Key | row: Row | place: Int | push: Pitch | pull: Pitch {
+  outer1      | :outer   | 0          | :d4         | :e4
+  outer2      | :outer   | 2          | :f_sharp4   | :g4
+  outer3      | :outer   | 4          | :a4         | :b4
+  outer4      | :outer   | 6          | :d5         | :c_sharp5
+  outer5      | :outer   | 8          | :f_sharp5   | :e5
+  outer6      | :outer   | 10         | :a5         | :g5
+  outer7      | :outer   | 12         | :d6         | :b5
+  inner1      | :inner   | 3          | :e4         | :c_sharp4
+  inner2      | :inner   | 5          | :b4         | :a4
+  inner3      | :inner   | 7          | :e5         | :a5
+  inner4      | :inner   | 9          | :b5         | :c_sharp6
 }
 
 // Every key changes its note with the bellows, and every note is on some key.

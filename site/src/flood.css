@@ -14,7 +14,6 @@
   .bubbles { animation: run 0.16s linear infinite; }
   .ripples { animation: drift 2.6s linear infinite; }
   .afloat { animation: bob 1.7s ease-in-out infinite alternate; }
-  .afloat.late { animation-delay: -0.9s; }
 }
 
 @keyframes run { to { stroke-dashoffset: -20; } }

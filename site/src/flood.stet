@@ -14,8 +14,7 @@ fn surface_y(depth: Depth) -> F64 { dry_y + (brim_y - dry_y) * F64(depth) / F64(
 live surface = surface_y(session.performance.depth)
 
 pub view Pump() {
-  live is_working = session.phase == :playing and session.count_in == 0
-  live gush = if @is_working { session.performance.gush() } else { 0.0 }
+  live gush = if session.is_under_way { session.performance.gush() } else { 0.0 }
   live primed = if session.performance.heard is none {
     0
   } else {
@@ -69,13 +68,6 @@ pub view Flood() {
   <g clip-path="url(#cellar-walls)">
     <g class="flood" transform="translate(0 {@surface.to_fixed(1)})">
       <g transform="translate(-150 0)"><Cat/></g>
-      <g transform="translate(112 0)">
-        <path
-          class="afloat late"
-          d="M -14 3 l -2 -8 l 18 -5 l 5 2 l 8 -2 l 1 4 l -8 2 l -3 4 Z"
-          fill="#5fa06c"
-        />
-      </g>
       <path class="ripples" d="M -320 0 q 16 -4 32 0 {"t 32 0 ".repeat(19)} V 120 H -320 Z"/>
     </g>
   </g>

@@ -16,7 +16,8 @@ pub type Performance {
   pub readonly leak: Size,
   pub readonly tick: Int = 0,
   pub readonly bellows: Bellows = Bellows(),
-  // What the right hand sounded in the latest tick.
+  // What the right hand pressed in the latest tick, and what that sounded.
+  pub readonly fingered: Key? = none,
   pub readonly heard: Pitch? = none,
   pub readonly depth: Depth = starting_depth,
   pub readonly pumped: Int = 0,
@@ -80,6 +81,7 @@ fn Performance.squeeze(edit self, direction: Direction, key: Key) {
     @strokes.push(Stroke { direction, start: @tick, air: @bellows.air })
   }
 
+  @fingered = key
   @heard = if @bellows.room(direction) > 0 { key.pitch(direction) } else { none }
   lifted = @bellows.work(direction)
   @pumped += lifted

@@ -1,5 +1,7 @@
 // The picture of the inn.
+import ./accordionist { Accordionist }
 import ./backdrop { Backdrop }
+import ./dancers { Dancers }
 import ./flood { Flood, Pump }
 
 // This much always shows. A wider or taller window sees more of the harbor or the roof.
@@ -17,6 +19,8 @@ pub view Scene() {
     role="img"
     aria-label="An accordionist in a flooded cellar, under a room of dancers"
   >
+    <Dancers/>
+    <Accordionist/>
     <Pump/>
     <Flood/>
   </svg>

@@ -33,6 +33,13 @@ pub live direction = if @grips.is_empty() { Direction.pull } else { Direction.pu
 // Where the playhead is in the tune, in ticks.
 pub live playhead = @performance.tick - @count_in
 
+// The same in beats, for whatever moves in time to the music.
+pub live beats = F64(@playhead) / F64(@current.dance.beat * ticks_per_step)
+
+pub live is_under_way = @phase == :playing and @count_in == 0
+pub live is_sounding = @is_under_way and @performance.heard is not none
+pub live pressed_key = if @is_under_way { @performance.fingered } else { none }
+
 fn gig_in_address() -> Gig {
   dance = Dance.from_name(router.query("dance") else "") else :waltz
   number = Number.of(router.query("tune")?.to_int() else 0) else random_number()
