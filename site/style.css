@@ -13,21 +13,40 @@
   --water: #55d6e6;
   --alarm: #ff6474;
   --gold: #ffd36b;
+  --gutter: clamp(0.75rem, 1.6vw, 1.25rem);
   --font-heading: "Iowan Old Style", "Palatino Linotype", Palatino, Georgia, "Liberation Serif", serif;
 }
 
-body { margin: 0; }
+body { margin: 0; background: var(--night); }
 
 .game {
   display: grid;
-  grid-template: auto minmax(13rem, 1fr) auto auto auto / minmax(0, 1fr);
+  grid-template:
+    "masthead" auto
+    "stage" minmax(min-content, 1fr)
+    "gauges" auto
+    "score" clamp(9.5rem, 31dvh, 19rem)
+    "foot" auto / minmax(0, 1fr);
   min-height: 100dvh;
-  max-width: 110rem;
+  max-width: 120rem;
   margin: 0 auto;
+  outline: none;
   background: var(--night);
   color: var(--cream);
 }
 
-.stage { position: relative; overflow: hidden; }
-.score { height: clamp(10rem, 31dvh, 19rem); background: var(--panel); }
-.is-playing :is(.stage, .score) { touch-action: none; user-select: none; cursor: pointer; }
+.masthead { grid-area: masthead; padding: 0.45rem var(--gutter); }
+.masthead h1 { margin: 0; font-size: 1.5rem; }
+
+.stage { position: relative; grid-area: stage; min-height: 7rem; overflow: hidden; }
+.score { grid-area: score; background: var(--panel); }
+.foot { grid-area: foot; }
+
+.stage, .score, .foot { user-select: none; -webkit-user-select: none; -webkit-tap-highlight-color: transparent; }
+.is-playing :is(.stage, .score, .foot) { touch-action: none; cursor: pointer; }
+
+/* On an upright phone, the card and the thumb's pad take turns under the roll. */
+@media (width < 52rem) and (orientation: portrait) {
+  .game { grid-template-rows: auto minmax(9rem, 1fr) auto min(47vw, 16rem) minmax(20dvh, auto); }
+  .game:not(.is-playing, .is-ending) .foot { display: none; }
+}

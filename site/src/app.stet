@@ -1,5 +1,10 @@
 // A game in which the player pushes and pulls an accordion that's also a cellar's pump.
+import icons { Icon }
+
+import ./cards { Card }
 import ./controls { Surface }
+import ./gauges { Gauges }
+import ./legend { Legend }
 import ./roll { Roll }
 import ./scene { Scene }
 import ./session
@@ -14,18 +19,15 @@ view Page() {
     on.keydown={controls.key_down(event)}
     on.keyup={controls.key_up(event)}
   >
-    <header><h1>"The Bilge Accordion"</h1></header>
+    <header class="masthead"><h1>"The Bilge Accordion"</h1></header>
     <Surface class="stage"><Scene/></Surface>
-    <div class="bar">
-      <h2>{session.current.title}</h2>
-      match session.phase {
-        :ready | :over => <button class="primary" autofocus on.click={session.start()}>
-          "Play"
-        </button>
-        :playing => <button on.click={session.pause()}>"Pause"</button>
-        :paused => <button class="primary" autofocus on.click={session.resume()}>"Carry on"</button>
+    <Card/>
+    <Gauges>
+      if session.phase == :playing {
+        <button on.click={session.pause()}><Icon name={icons.pause}/>"Pause"</button>
       }
-    </div>
+    </Gauges>
     <Surface class="score"><Roll/></Surface>
+    <Surface class="foot"><Legend/></Surface>
   </main>
 }

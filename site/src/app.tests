@@ -1,6 +1,88 @@
-import test_tabs { css, open_tab }
+import test_tabs { css, wait }
 
-test "the page opens" with test_tabs {
-  tab = open_tab("/")
-  expect tab.texts(css("h1")) == ["The Bilge Accordion"]
+import ./driving { Earpiece, best_strokes, count_in, open_waltz, play }
+
+with test_tabs, Speaker = Earpiece {}
+
+test "the count-in counts down, and nothing leaks until it's over" {
+  tab = open_waltz()
+  wait(3s)
+  tab.click("Play")
+  for count in ["3", "2", "1"] {
+    wait(270ms)
+    expect tab.texts(css(".count-in")) == [count]
+    expect tab.texts(css(".gauges dd")) == ["50%", "8 of 8", "0", "0 of 0"]
+    wait(270ms)
+  }
+
+  wait(270ms)
+  expect tab.count(css(".count-in")) == 0
+}
+
+test "the gauges add up a stretch with one wrong note and one long stroke" {
+  tab = open_waltz()
+  count_in(tab)
+  play(tab, "vvv^^^^^^^^^")
+
+  // Nine steps lift 64,980 drops, while 66,240 leak in. The seventh note is the last to have ended.
+  expect tab.texts(css(".gauges dd")) == ["50%", "7 of 8", "18", "6 of 7"]
+}
+
+test "the best strokes earn three stars" {
+  tab = open_waltz()
+  count_in(tab)
+  play(tab, best_strokes)
+  wait(2s)
+  expect tab.is_visible("They’ll talk of it for years")
+  expect tab.texts(css(".earned b"))
+    == ["Played to the end", "96 of 96 notes right", "394 pints pumped"]
+  expect tab.texts(css(".goals small"))[1..] == ["92 earns the star", "354 earns the star"]
+  expect Speaker.make.calls.last()?.args.effect == :applause
+}
+
+test "breaking the last two strokes in the middle costs the star for water" {
+  tab = open_waltz()
+  count_in(tab)
+  play(tab, best_strokes.first_bytes(168) + "^^^^^^v^^^^^vvvvvv^vvvvv")
+  wait(2s)
+  expect tab.is_visible("A fine dance")
+  expect tab.texts(css(".goals li:not(.earned) b")) == ["326 pints pumped"]
+}
+
+test "doing nothing empties the floor, and playing again starts afresh" {
+  tab = open_waltz()
+  count_in(tab)
+  wait(8s)
+  expect tab.is_visible("The last dancer went home")
+  expect tab.texts(css(".urgent dd")) == ["0 of 8"]
+  tab.click("Play it again")
+  expect tab.texts(css(".gauges dd")) == ["50%", "8 of 8", "0", "0 of 0"]
+}
+
+test "the right notes aren't enough if every stroke is broken" {
+  tab = open_waltz()
+  count_in(tab)
+  for i in 0..66 {
+    (key_is_down, twitch) = (best_strokes[i] == 'v', 10ms)
+    if key_is_down { tab.key_down("space") }
+    wait(270ms - twitch)
+    if key_is_down { tab.key_up("space") } else { tab.key_down("space") }
+    wait(twitch)
+    if not key_is_down { tab.key_up("space") }
+  }
+
+  // 360,000 drops at 92 a tick take just over 65 steps.
+  wait(2s)
+  expect tab.is_visible("The water reached the reeds")
+  expect tab.texts(css(".gauges dd"))[..3] == ["100%", "8 of 8", "0"]
+}
+
+test "a key that's still held when the dance ends doesn't start it again" {
+  tab = open_waltz()
+  count_in(tab)
+  tab.key_down("space")
+  wait(10s)
+  tab.key_repeat("space")
+  tab.key_up("space")
+  expect tab.is_visible("The last dancer went home")
 }

@@ -7,7 +7,7 @@ pub fn key_down(event: KeyEvent) {
   if event.ctrl or event.meta or event.alt { return }
   if is_bellows_key(event) {
     // A key that's still held when the tune stops mustn't press whichever button comes up next.
-    if session.phase == :playing or event.repeat { event.prevent_default() }
+    if session.phase is :playing | :ending or event.repeat { event.prevent_default() }
     session.hold(:key(event.key), event.time_stamp)
   } else if event.key == "Escape" and not event.repeat {
     if session.phase == :paused { session.resume() } else { session.pause() }

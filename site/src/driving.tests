@@ -20,9 +20,14 @@ pub Earpiece is Speaker {
 //     needs   .. ^ . ^^  ^^^ ^  .. ^^ .. ^  . .. vv
 pub fn open_waltz() -> BrowserTab {
   tab = open_tab("/?dance=waltz&tune=2")
-  tab.set_frame_rate(20)
+  tab.set_frame_rate(10)
   tab
 }
+
+// The best plan for that waltz, which lifts 394 pints.
+pub const best_strokes =
+  "vv^^^^^^^^vv^^vv^^vvvvvvvvvvvv^^^^^^^^^^vvvvvvvvvv^^^^^^^^^^^^vv^^vvvvvvvvvvvv^^^^^vvvvv"
+    + "^^^^^^^^^^^^vvvvvvvvv^^^^^vvvv^^^^^^^^vvvvvvvvvv^^vvvv^^^^^^^^vvvvvv^^^^^vvvvvvv^^^^^^^^^^^^vvvvvvvvvvvv"
 
 pub fn wait_steps(steps: Int) { wait(270ms * steps) }
 

@@ -6,6 +6,8 @@
 .barline { stroke: var(--cream); stroke-opacity: 0.13; }
 .playhead { stroke: var(--cream); stroke-opacity: 0.7; stroke-width: 2; stroke-linecap: round; }
 
+.count-in { fill: var(--gold); font: 700 76px var(--font-heading); text-anchor: middle; }
+
 .push { --tint: var(--push); }
 .pull { --tint: var(--pull); }
 .either { --tint: var(--cream); }

@@ -70,9 +70,18 @@ pub view Roll() {
     <path class="limit" d="M 0 {lane_top} H {widest} M 0 {lane_bottom} H {widest}"/>
     <text class="limit-name" x="10" y={lane_top + 19}>"fully open"</text>
     <text class="limit-name" x="10" y={lane_bottom - 9}>"fully shut"</text>
+    if session.phase == :playing and session.count_in > 0 { <CountIn/> }
     <path class="playhead" d="M {playhead_x} 4 V {lane_bottom + 14}"/>
     <g transform="translate({(F64(playhead_x) - x_of(session.playhead)).to_fixed(1)})"><Bead/></g>
   </svg>
+}
+
+view CountIn() {
+  live beats_left = session.count_in.ceil_div(session.current.dance.beat * ticks_per_step)
+
+  <text class="count-in" x={playhead_x / 2} y={lane_top + lane_height / 2 + 26}>
+    "{@beats_left}"
+  </text>
 }
 
 // The stripes behind a note slope the way that the bellows have to go.

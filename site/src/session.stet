@@ -11,7 +11,7 @@ import ./speaker { Speaker }
 // If the page freezes for longer than this, the tune waits for it.
 const longest_frame_ms = 250.0
 
-pub type Phase = ready | playing | paused | over
+pub type Phase = ready | playing | paused | ending | over
 
 // Something that's holding the bellows in. They open again only once every grip has let go.
 pub type Grip = key(Text) | pointer(Int)
@@ -94,6 +94,14 @@ task keep_time {
   loop { catch_up(await Window.next_frame()) }
 }
 
+// The result waits a moment, so that one press too many doesn't land on its buttons.
+task show_result {
+  run while @phase == :ending
+
+  await sleep(1200ms)
+  @phase = :over
+}
+
 // A key that's let go in another window is never reported, and a hidden tab gets no frames.
 task pause_when_away {
   loop {
@@ -124,6 +132,6 @@ fn tick(time: F64) {
   band.follow(@current, @performance, time)
   if @performance.ending() is some(ending) {
     band.finish(ending, time)
-    @phase = :over
+    @phase = :ending
   }
 }

@@ -1,0 +1,110 @@
+// The card that's shown whenever the music has stopped.
+import icons { Icon }
+
+import ./bellows { pints }
+import ./gig { Star }
+import ./performance { Ending }
+import ./session
+
+pub view Card() {
+  match session.phase {
+    :ready => <Welcome/>
+    :paused => <Paused/>
+    :over => if session.performance.ending() is some(ending) { <Result ending={ending}/> }
+    :playing | :ending => {}
+  }
+}
+
+view Welcome() {
+  <section class="notice welcome">
+    <h2>"The tide is in, and the dance must go on"</h2>
+    <p>
+      "Your accordion is also the cellar’s pump. It fingers the tune by itself, and you work the bellows."
+    </p>
+    <ul>
+      <li><b class="push">"Hold"</b> " to push, and " <b class="pull">"let go"</b> " to pull."</li>
+      <li>"Turn on the " <b>"hollow notes"</b> ", which sound either way."</li>
+      <li><b class="water">"Long strokes"</b> " lift the water, but don’t run out of air."</li>
+    </ul>
+    <footer>
+      <button class="primary" autofocus on.click={session.start()}>
+        <Icon name={icons.play}/>"Play"
+      </button>
+    </footer>
+  </section>
+}
+
+view Paused() {
+  <section class="notice">
+    <h2>"Taking a breather"</h2>
+    <p>"Even the sea is waiting. You’ll be counted back in."</p>
+    <footer>
+      <button class="primary" autofocus on.click={session.resume()}>"Carry on"</button>
+      <button on.click={session.start()}>"Start over"</button>
+    </footer>
+  </section>
+}
+
+table headline(ending: Ending, stars: Int) -> Str {
+  :flooded  | _ => "The water reached the reeds"
+  :deserted | _ => "The last dancer went home"
+  :finished | 3 => "They’ll talk of it for years"
+  :finished | 2 => "A fine dance"
+  :finished | _ => "Damp, but done"
+}
+
+table advice(ending: Ending) -> Str {
+  :flooded  => "Short strokes lift nothing. Ride the hollow notes further before you turn."
+  :deserted => "Look ahead, and use the hollow notes to make room for the colored ones."
+  :finished => ""
+}
+
+view Result(ending: Ending) {
+  live stars = session.current.stars(session.performance)
+
+  <section class="notice" aria-label="Result">
+    <h2 role="status">{headline(ending, @stars.size)}</h2>
+    if ending == :finished {
+      <ul class="goals">
+        for star in Star.all { <Goal star={star} is_earned={@stars.has(star)}/> }
+      </ul>
+    } else {
+      <p>{advice(ending)}</p>
+    }
+    <footer>
+      <button class="primary" autofocus on.click={session.start()}>"Play it again"</button>
+    </footer>
+  </section>
+}
+
+view Goal(star: Star, is_earned: Bool) {
+  live gig = session.current
+
+  <li class.earned={is_earned}>
+    <span
+      class="star"
+      role="img"
+      aria-label={if is_earned { "Star earned" } else { "Star missed" }}
+    >
+      <Icon name={icons.star}/>
+    </span>
+    <div>
+      match star {
+        :finish => {
+          <b>"Played to the end"</b>
+          <small>
+            "with {session.performance.crowd.dancers.with_noun("dancer", "dancers")} on the floor"
+          </small>
+        }
+        :melody => {
+          <b>"{session.performance.right_notes()} of {@gig.notes.size} notes right"</b>
+          <small>"{@gig.notes_for_star()} earns the star"</small>
+        }
+        :water => {
+          <b>"{pints(session.performance.pumped)} pints pumped"</b>
+          <small>"{@gig.pints_for_star()} earns the star"</small>
+        }
+      }
+    </div>
+  </li>
+}

@@ -1,0 +1,28 @@
+.gauges {
+  position: relative;
+  display: grid;
+  grid-area: gauges;
+  grid-template-columns: minmax(0, 1fr) auto minmax(0, 1fr);
+  align-items: center;
+  gap: 0.4rem 1rem;
+  padding: 0.5rem var(--gutter);
+  border-block: 1px solid var(--edge);
+}
+
+h2 { font-size: 1.25rem; font-style: italic; line-height: 1.2; }
+h2, p { margin: 0; overflow: hidden; text-overflow: ellipsis; white-space: nowrap; }
+p, dt { color: var(--faint); font-size: 0.78rem; }
+
+dl { display: grid; grid-template-columns: repeat(4, 6.5rem); gap: 0; margin: 0; text-align: center; }
+dd { margin: 0; font-size: 1.2rem; font-weight: 700; font-variant-numeric: tabular-nums; line-height: 1.2; white-space: nowrap; }
+.urgent :is(dt, dd) { color: var(--alarm); }
+
+.actions { display: flex; justify-content: end; gap: 0.5rem; }
+.progress { position: absolute; bottom: -1px; left: 0; height: 2px; background: var(--gold); transition: width 0.5s linear; }
+
+@media (width < 52rem) and (orientation: portrait) {
+  .gauges { grid-template-columns: minmax(0, 1fr) auto; }
+  h2 { font-size: 1.05rem; }
+  dl { grid-area: 2 / 1 / 3 / 3; grid-template-columns: repeat(4, 1fr); }
+  dd { font-size: 1rem; }
+}

@@ -1,0 +1,35 @@
+// The strip between the picture and the roll, with the tune's name and the running figures.
+import ./bellows { pints }
+import ./cellar { brim }
+import ./crowd { full_floor }
+import ./session
+
+pub view Gauges(children: view()) {
+  live flood_percent = session.performance.depth * 100 / brim
+  live dancers = session.performance.crowd.dancers
+  live progress = session.performance.tick * 100 / session.performance.tune.ticks()
+
+  <section class="gauges" aria-label="How it’s going">
+    <hgroup>
+      <h2>{session.current.title}</h2>
+      <p>
+        "{session.current.dance.title} no. {session.current.number}, in {session.current.mode.title}"
+      </p>
+    </hgroup>
+    <dl>
+      <Gauge name="Flood" reading="{@flood_percent}%" is_urgent={@flood_percent >= 80}/>
+      <Gauge name="Dancers" reading="{@dancers} of {full_floor}" is_urgent={@dancers <= 3}/>
+      <Gauge name="Pints out" reading="{pints(session.performance.pumped)}"/>
+      <Gauge
+        name="Right notes"
+        reading="{session.performance.right_notes()} of {session.performance.verdicts.size}"
+      />
+    </dl>
+    <div class="actions">children()</div>
+    <div class="progress" style.width="{@progress}%"></div>
+  </section>
+}
+
+view Gauge(name: Str, reading: Str, is_urgent: Bool = false) {
+  <div class.urgent={is_urgent}><dt>{name}</dt><dd>{reading}</dd></div>
+}
