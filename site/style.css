@@ -21,12 +21,7 @@ body { margin: 0; background: var(--night); }
 
 .game {
   display: grid;
-  grid-template:
-    "masthead" auto
-    "stage" minmax(min-content, 1fr)
-    "gauges" auto
-    "score" clamp(9.5rem, 31dvh, 19rem)
-    "foot" auto / minmax(0, 1fr);
+  grid-template: auto 1fr / minmax(0, 1fr);
   min-height: 100dvh;
   max-width: 120rem;
   margin: 0 auto;
@@ -35,8 +30,18 @@ body { margin: 0; background: var(--night); }
   color: var(--cream);
 }
 
-.masthead { grid-area: masthead; padding: 0.45rem var(--gutter); }
-.masthead h1 { margin: 0; font-size: 1.5rem; }
+h1, h2, h3 { font-family: var(--font-heading); }
+
+.dance {
+  display: grid;
+  grid-template:
+    "stage" minmax(min-content, 1fr)
+    "gauges" auto
+    "score" clamp(9.5rem, 31dvh, 19rem)
+    "foot" auto / minmax(0, 1fr);
+  margin: 0;
+  padding: 0;
+}
 
 .stage { position: relative; grid-area: stage; min-height: 7rem; overflow: hidden; }
 .score { grid-area: score; background: var(--panel); }
@@ -47,6 +52,7 @@ body { margin: 0; background: var(--night); }
 
 /* On an upright phone, the card and the thumb's pad take turns under the roll. */
 @media (width < 52rem) and (orientation: portrait) {
-  .game { grid-template-rows: auto minmax(9rem, 1fr) auto min(47vw, 16rem) minmax(20dvh, auto); }
+  .dance { grid-template-rows: minmax(9rem, 1fr) auto min(47vw, 16rem) minmax(20dvh, auto); }
+  .wordy { position: absolute; clip-path: inset(50%); width: 1px; overflow: hidden; white-space: nowrap; }
   .game:not(.is-playing, .is-ending) .foot { display: none; }
 }

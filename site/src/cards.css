@@ -5,12 +5,12 @@
   align-content: center;
   gap: 0.7rem;
   place-self: center start;
-  width: 21.5rem;
+  width: 19.5rem;
   margin: 0.6rem var(--gutter);
   padding: 1.1rem 1.25rem;
   border: 1px solid var(--edge);
   border-radius: 0.9rem;
-  background: color-mix(in srgb, var(--night) 93%, transparent);
+  background: var(--night);
   box-shadow: 0 0.8rem 2rem #0007;
   font-size: 0.92rem;
   line-height: 1.4;

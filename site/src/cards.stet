@@ -23,7 +23,7 @@ view Welcome() {
     </p>
     <ul>
       <li><b class="push">"Hold"</b> " to push, and " <b class="pull">"let go"</b> " to pull."</li>
-      <li>"Turn on the " <b>"hollow notes"</b> ", which sound either way."</li>
+      <li><b>"Hollow notes"</b> " sound either way, so change direction there."</li>
       <li><b class="water">"Long strokes"</b> " lift the water, but don’t run out of air."</li>
     </ul>
     <footer>
@@ -72,7 +72,14 @@ view Result(ending: Ending) {
       <p>{advice(ending)}</p>
     }
     <footer>
-      <button class="primary" autofocus on.click={session.start()}>"Play it again"</button>
+      if ending == :finished and session.current.dance.next() is some(next) {
+        <button class="primary" autofocus on.click={session.choose(next)}>
+          "On to the {next.name}"
+        </button>
+        <button on.click={session.start()}>"Play it again"</button>
+      } else {
+        <button class="primary" autofocus on.click={session.start()}>"Play it again"</button>
+      }
     </footer>
   </section>
 }

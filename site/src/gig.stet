@@ -18,6 +18,15 @@ const least_drops_per_step = drops_per_pint * 5 / 4
 // A dance and a number always give the same gig, so a link can name one.
 pub type Number = Int where 1 <= it <= last_number
 
+// The tunes that are offered first. They were picked for being kind to a beginner.
+pub table house_number(dance: Dance) -> Number {
+  :waltz => 3
+  :march => 105
+  :polka => 76
+  :jig   => 111
+  :reel  => 11
+}
+
 pub type Gig {
   pub readonly dance: Dance,
   pub readonly number: Number,

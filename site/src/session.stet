@@ -5,7 +5,8 @@ import ./band
 import ./bellows { ticks_per_step }
 import ./chart { Direction }
 import ./dance { Dance }
-import ./gig { Gig, Number, last_number }
+import ./gig { Gig, Number, house_number, last_number }
+import ./saved
 import ./speaker { Speaker }
 
 // If the page freezes for longer than this, the tune waits for it.
@@ -42,13 +43,23 @@ pub live pressed_key = if @is_under_way { @performance.fingered } else { none }
 
 fn gig_in_address() -> Gig {
   dance = Dance.from_name(router.query("dance") else "") else :waltz
-  number = Number.of(router.query("tune")?.to_int() else 0) else random_number()
+  number = Number.of(router.query("tune")?.to_int() else 0) else house_number(dance)
   Gig(dance, number)
 }
 
-fn random_number() -> Number { 1 + Random.below(last_number) }
-
 fn full_count_in() -> Int { @current.dance.count_in_steps() * ticks_per_step }
+
+pub fn choose(dance: Dance) {
+  if dance != @current.dance { load(dance, house_number(dance)) }
+}
+
+pub fn choose_new_tune() { load(@current.dance, 1 + Random.below(last_number)) }
+
+fn load(dance: Dance, number: Number) {
+  @current = Gig(dance, number)
+  stop()
+  router.replace("?dance={dance.name}&tune={number}")
+}
 
 pub fn stop() {
   pause()
@@ -132,6 +143,7 @@ fn tick(time: F64) {
   band.follow(@current, @performance, time)
   if @performance.ending() is some(ending) {
     band.finish(ending, time)
+    saved.note_stars(@current.dance, @current.stars(@performance).size)
     @phase = :ending
   }
 }

@@ -1,0 +1,52 @@
+import test_tabs { css, open_tab, wait }
+
+import ./driving { Earpiece, best_strokes, count_in, open_waltz, play }
+import ./speaker { Speaker }
+
+with test_tabs, Speaker = Earpiece {}
+
+test "the page opens on the house waltz, unless the address names a real tune" {
+  tab = open_tab(each("/", "/?dance=tango&tune=0", "/?tune=100000", "/?tune=x"))
+  expect tab.texts(css(".gauges p")) == ["Waltz no. 3, in A mixolydian"]
+}
+
+test "choosing a dance abandons the one that's being played" {
+  tab = open_waltz()
+  count_in(tab)
+  play(tab, "vvv")
+  tab.click(css("[role=tab]", showing: "Jig"))
+  expect tab.texts(css(".gauges p")) == ["Jig no. 111, in B minor"]
+  expect tab.is_visible("Play") and tab.texts(css(".gauges dd"))[3] == "0 of 0"
+}
+
+test "a new tune's link opens the same tune for somebody else" {
+  tab = open_waltz()
+  before = tab.texts(css(".note"))
+  tab.click("New tune")
+  expect tab.texts(css(".note")) != before
+  tab.click("Copy a link to this tune")
+  link = tab.copied() else panic("nothing was copied")
+  (_, query) = link.cut('?')
+  friend = open_tab("/?{query else ""}", browser: "friend")
+  expect friend.texts(css(".note")) == tab.texts(css(".note"))
+  expect friend.texts(css(".gauges h2")) == tab.texts(css(".gauges h2"))
+}
+
+test "stars outlast a reload and a worse try, and lead on to the next dance" {
+  tab = open_waltz()
+  count_in(tab)
+  play(tab, best_strokes)
+  wait(2s)
+  count_in(tab, "Play it again")
+  wait(8s)
+  expect not tab.is_visible("On to the march")
+  tab.reload()
+  expect tab.texts(css(".stars b")).join(",").starts_with("★★★")
+  expect tab.count(css("[aria-label='0 of 3 stars']")) == 4
+
+  count_in(tab)
+  play(tab, best_strokes)
+  wait(2s)
+  tab.click("On to the march")
+  expect tab.is_visible("Play") and tab.address() == "/?dance=march&tune=105"
+}
