@@ -30,6 +30,7 @@ body { margin: 0; background: var(--night); }
   color: var(--cream);
 }
 
+button[aria-pressed="true"] { box-shadow: inset 0 0 0 1px var(--gold); color: var(--gold); }
 h1, h2, h3 { font-family: var(--font-heading); }
 
 .dance {
@@ -50,9 +51,12 @@ h1, h2, h3 { font-family: var(--font-heading); }
 .stage, .score, .foot { user-select: none; -webkit-user-select: none; -webkit-tap-highlight-color: transparent; }
 .is-playing :is(.stage, .score, .foot) { touch-action: none; cursor: pointer; }
 
+@media (width < 70rem) {
+  .wordy { position: absolute; width: 1px; overflow: hidden; clip-path: inset(50%); white-space: nowrap; }
+}
+
 /* On an upright phone, the card and the thumb's pad take turns under the roll. */
 @media (width < 52rem) and (orientation: portrait) {
   .dance { grid-template-rows: minmax(9rem, 1fr) auto min(47vw, 16rem) minmax(20dvh, auto); }
-  .wordy { position: absolute; clip-path: inset(50%); width: 1px; overflow: hidden; white-space: nowrap; }
   .game:not(.is-playing, .is-ending) .foot { display: none; }
 }

@@ -10,6 +10,7 @@ pub view Card() {
   match session.phase {
     :ready => <Welcome/>
     :paused => <Paused/>
+    :over if session.player == :old_hand => <Lesson/>
     :over => if session.performance.ending() is some(ending) { <Result ending={ending}/> }
     :playing | :ending => {}
   }
@@ -30,6 +31,7 @@ view Welcome() {
       <button class="primary" autofocus on.click={session.start()}>
         <Icon name={icons.play}/>"Play"
       </button>
+      <WatchButton/>
     </footer>
   </section>
 }
@@ -41,6 +43,22 @@ view Paused() {
     <footer>
       <button class="primary" autofocus on.click={session.resume()}>"Carry on"</button>
       <button on.click={session.start()}>"Start over"</button>
+    </footer>
+  </section>
+}
+
+view WatchButton() {
+  <button on.click={session.start(by: :old_hand)}>"Watch the old hand"</button>
+}
+
+view Lesson() {
+  <section class="notice">
+    <h2>"That’s how it’s done"</h2>
+    <p>
+      "Switch on the chalk marks to have that route drawn for you. The old hand keeps well clear of the limits, so a bolder player can pump more."
+    </p>
+    <footer>
+      <button class="primary" autofocus on.click={session.start()}>"Your turn"</button>
     </footer>
   </section>
 }
@@ -79,6 +97,7 @@ view Result(ending: Ending) {
         <button on.click={session.start()}>"Play it again"</button>
       } else {
         <button class="primary" autofocus on.click={session.start()}>"Play it again"</button>
+        <WatchButton/>
       }
     </footer>
   </section>

@@ -26,6 +26,8 @@
 .note:is(.wrong, .silent) .head { fill: var(--alarm); stroke: none; }
 .note:is(.wrong, .silent) text { fill: var(--night); text-decoration: line-through; }
 
+.chalk { fill: none; stroke: white; stroke-opacity: 0.3; stroke-width: 11; stroke-linecap: round; stroke-linejoin: round; }
+
 .leg { stroke-linecap: round; }
 .leg.priming { stroke: var(--cream); stroke-width: 3; }
 .leg.lifting { stroke: var(--water); stroke-width: 8; }

@@ -3,6 +3,7 @@ import ./bellows { capacity, pints, ticks_per_step }
 import ./chart { Pitch, needed_direction }
 import ./crowd { Verdict }
 import ./performance { Stroke }
+import ./saved
 import ./session
 import ./track { Point }
 import ./tune { Note }
@@ -61,6 +62,7 @@ pub view Roll() {
           <path class="barline" d="M {step * step_width} 6 V {lane_bottom}"/>
         }
       }
+      if saved.shows_chalk or session.player == :old_hand { <Chalk/> }
       for i, stroke in session.performance.strokes key i {
         if stroke.start + stroke.ticks >= @first_step * ticks_per_step {
           <StrokeLine stroke={stroke}/>
@@ -118,6 +120,10 @@ view NoteColumn(note: Note, verdict: Verdict?) {
       <text y="5">{note.pitch.letter}</text>
     </g>
   </g>
+}
+
+view Chalk() {
+  <polyline class="chalk" points={track.turns(session.current.model).map(place).join(" ")}/>
 }
 
 view StrokeLine(stroke: Stroke) {

@@ -10,7 +10,17 @@ type StarCount = Int where 0 <= it <= 3
 data Record { stars: Map<Text, StarCount> = Map() }
 Record is Json
 
+data Preferences { shows_chalk: Bool = false }
+Preferences is Json
+
+live preferences = storage.slot("bilge-accordion.preferences", Preferences {})
 live record = storage.slot("bilge-accordion.record", Record {})
+
+pub live shows_chalk = @preferences.value.shows_chalk
+
+pub fn toggle_chalk() {
+  @preferences.change(it => it.shows_chalk = not it.shows_chalk)
+}
 
 pub fn best_stars(dance: Dance) -> Int { @record.value.stars.get(dance.name) else 0 }
 

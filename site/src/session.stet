@@ -14,12 +14,16 @@ const longest_frame_ms = 250.0
 
 pub type Phase = ready | playing | paused | ending | over
 
+// The old hand plays by the tune's own plan.
+pub type Player = you | old_hand
+
 // Something that's holding the bellows in. They open again only once every grip has let go.
 pub type Grip = key(Text) | pointer(Int)
 
 pub var current = gig_in_address()
 pub var performance = @current.begin()
 pub var phase = Phase.ready
+pub var player = Player.you
 
 // The ticks that are left before the tune starts, or goes on after a pause.
 pub var count_in = full_count_in()
@@ -29,7 +33,11 @@ var grips: List<Grip> = []
 // The time of the latest tick, on the frames' clock.
 var ticked_at: F64? = none
 
-pub live direction = if @grips.is_empty() { Direction.pull } else { Direction.push }
+pub live direction = match @player {
+  :you => if @grips.is_empty() { Direction.pull } else { Direction.push }
+  :old_hand if @performance.ending() is none => @performance.planned_direction()
+  :old_hand => @performance.bellows.direction
+}
 
 // Where the playhead is in the tune, in ticks.
 pub live playhead = @performance.tick - @count_in
@@ -66,11 +74,13 @@ pub fn stop() {
   @performance = @current.begin()
   @count_in = full_count_in()
   @grips = []
+  @player = :you
   @phase = :ready
 }
 
-pub fn start() {
+pub fn start(by: Player = :you) {
   stop()
+  @player = by
   resume()
 }
 
@@ -143,7 +153,10 @@ fn tick(time: F64) {
   band.follow(@current, @performance, time)
   if @performance.ending() is some(ending) {
     band.finish(ending, time)
-    saved.note_stars(@current.dance, @current.stars(@performance).size)
+    if @player == :you {
+      saved.note_stars(@current.dance, @current.stars(@performance).size)
+    }
+
     @phase = :ending
   }
 }

@@ -1,7 +1,7 @@
 // The line that the bellows draw through a tune, as points of time and air.
 import ./bellows { Air, Bellows, capacity, priming_ticks }
 import ./chart { Direction }
-import ./performance { Stroke }
+import ./performance { Performance, Stroke }
 
 pub data Point { tick: Int, air: Air }
 
@@ -26,6 +26,12 @@ pub fn legs(stroke: Stroke) -> List<Leg> {
     Leg { stage: :lifting, from: primed, to: stalled },
     Leg { stage: :stalled, from: stalled, to: end },
   ].filter(leg => leg.to.tick > leg.from.tick)
+}
+
+// The points at which the bellows started, turned and finished.
+pub fn turns(performance: Performance) -> List<Point> {
+  performance.strokes.map(stroke => Point { tick: stroke.start, air: stroke.air })
+    + [Point { tick: performance.tick, air: performance.bellows.air }]
 }
 
 // Where the bellows will go from this tick if they keep to this direction.

@@ -1,0 +1,53 @@
+// The buttons beside the gauges.
+import browser
+import icons { Icon }
+import widgets/toasts
+
+import ./saved
+import ./session
+
+pub view Actions() {
+  if session.phase is not :playing | :ending {
+    <TuneButtons/>
+  } else if session.player == :old_hand {
+    <button on.click={session.stop()}><Icon name={icons.square}/>"Stop"</button>
+  } else {
+    <button disabled={session.phase == :ending} on.click={session.pause()}>
+      <Icon name={icons.pause}/>"Pause"
+    </button>
+  }
+}
+
+view TuneButtons() {
+  <button
+    aria-pressed={saved.shows_chalk}
+    data-tip="Draw the old hand’s route for you to follow"
+    on.click={saved.toggle_chalk()}
+  >
+    <Icon name={icons.route}/>
+    <span class="wordy">"Chalk marks"</span>
+  </button>
+  <button on.click={session.choose_new_tune()}>
+    <Icon name={icons.dices}/>
+    <span class="wordy">"New tune"</span>
+  </button>
+  <button
+    class="icon"
+    aria-label="Copy a link to this tune"
+    data-tip="Copy a link to this tune"
+    on.click={await copy_link()}
+  >
+    <Icon name={icons.link}/>
+  </button>
+}
+
+fn copy_link() {
+  gig = session.current
+  link =
+    "{window.location.origin}{window.location.pathname}?dance={gig.dance.name}&tune={gig.number}"
+  if await Clipboard.write(link) {
+    toasts.show("Copied. That link plays this same tune.", kind: :success)
+  } else {
+    toasts.show("This browser wouldn’t copy it. The link is {link}", kind: :error)
+  }
+}

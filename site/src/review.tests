@@ -1,0 +1,55 @@
+import test_tabs { css, wait }
+
+import ./driving { Earpiece, count_in, is_pushing, numbers, open_waltz }
+import ./speaker { Speaker }
+
+with test_tabs, Speaker = Earpiece {}
+
+test "the review sets one stalled pull beside the old hand's strokes" {
+  tab = open_waltz()
+  count_in(tab)
+  wait(8s)
+  expect tab.texts(css("figcaption span")) == ["8 pints in 1 stroke", "394 pints in 29 strokes"]
+  expect tab.is_visible("Watch the old hand")
+  expect numbers(tab, "figure:first-child .lifting", "d") == [180, 240, 420, 0]
+
+  // The first note to be lost is the G at step 6, which has air for only one of its three steps.
+  expect tab.count(css("figure:first-child .slip")) == 8
+  expect numbers(tab, ".slip:first-child", "x") == [360]
+  expect tab.count(css("figure:last-child :is(.slip, .stalled)")) == 0
+}
+
+test "the old hand plays every note whatever is pressed, and earns the player no stars" {
+  tab = open_waltz()
+  count_in(tab, "Watch the old hand")
+  tab.key_down("space")
+  wait(1s)
+  expect not is_pushing(tab)
+  tab.key_up("space")
+  wait(53s)
+  expect tab.texts(css(".gauges dd"))[1..] == ["8 of 8", "394", "96 of 96"]
+  expect tab.count(css("[aria-label='0 of 3 stars']")) == 5
+
+  count_in(tab, "Your turn")
+  wait(8s)
+  expect tab.is_visible("The last dancer went home")
+}
+
+test "the player can take over from the old hand, from the top" {
+  tab = open_waltz()
+  count_in(tab, "Watch the old hand")
+  wait(3s)
+  tab.click("Stop")
+  count_in(tab)
+  expect not is_pushing(tab) and tab.texts(css(".gauges dd"))[3] == "0 of 0"
+}
+
+test "chalk marks trace the old hand's strokes, and are remembered" {
+  tab = open_waltz()
+  expect tab.count(css(".chalk")) == 0
+  tab.click("Chalk marks")
+  tab.reload()
+
+  // It pushes for two steps, pulls for eight, and pushes for two.
+  expect numbers(tab, ".chalk", "points")[..8] == [0, 188, 64, 212, 320, 116, 384, 140]
+}
