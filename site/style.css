@@ -45,7 +45,7 @@ h1, h2, h3 { font-family: var(--font-heading); }
 }
 
 .stage { position: relative; grid-area: stage; min-height: 7rem; overflow: hidden; }
-.score { grid-area: score; background: var(--panel); }
+.score { display: flex; grid-area: score; background: var(--panel); }
 .foot { grid-area: foot; }
 
 .stage, .score, .foot { user-select: none; -webkit-user-select: none; -webkit-tap-highlight-color: transparent; }

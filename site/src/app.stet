@@ -6,6 +6,7 @@ import widgets/tooltips
 import ./actions { Actions }
 import ./cards { Card }
 import ./controls { Surface }
+import ./fingers { Fingers }
 import ./gauges { Gauges }
 import ./legend { Legend }
 import ./masthead { Masthead }
@@ -30,7 +31,12 @@ view Page() {
       <Card/>
       <Gauges><Actions/></Gauges>
       <Surface class="score">
-        if session.phase == :over { <Review/> } else { <Roll/> }
+        if session.phase == :over {
+          <Review/>
+        } else {
+          <Fingers/>
+          <Roll/>
+        }
       </Surface>
       <Surface class="foot"><Legend/></Surface>
     </tabs.Panel>

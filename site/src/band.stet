@@ -3,10 +3,17 @@ import ./bellows { ticks_per_step }
 import ./dance { Dance }
 import ./gig { Gig }
 import ./performance { Ending, Performance }
+import ./saved
 import ./speaker { Speaker }
 import ./voicing { Voicing, voicing }
 
 var sounding = Voicing {}
+
+task obey_mute {
+  restart on saved.is_muted
+
+  Speaker.set_muted(saved.is_muted)
+}
 
 pub fn count(dance: Dance, ticks_left: Int, time: F64) {
   if ticks_left % (dance.beat * ticks_per_step) == 0 { Speaker.make(:count, time) }

@@ -70,3 +70,11 @@ test "leaving the tab pauses the tune, and lets go of a held key" {
   tab.show()
   expect tab.is_visible("Carry on") and not is_pushing(tab)
 }
+
+test "reloading in the middle of a dance, with the real sound on, starts afresh" {
+  tab = open_waltz()
+  count_in(tab)
+  play(tab, "vv^^")
+  tab.reload()
+  expect tab.is_visible("Play")
+}

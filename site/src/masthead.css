@@ -19,6 +19,8 @@ h1 { margin: 0; color: var(--gold); font-size: clamp(1.15rem, 2vw, 1.55rem); whi
   padding: 0.45rem clamp(0.3rem, 1.6vw, 1.3rem);
   line-height: 1.2;
 }
+.tools { display: flex; justify-content: end; gap: 0.25rem; }
+
 .stars { color: #4b5b72; font-size: 0.75rem; letter-spacing: 0.08em; }
 .stars b { color: var(--gold); font-weight: inherit; }
 

@@ -50,3 +50,29 @@ test "stars outlast a reload and a worse try, and lead on to the next dance" {
   tab.click("On to the march")
   expect tab.is_visible("Play") and tab.address() == "/?dance=march&tune=105"
 }
+
+test "opening the rules pauses the dance, and closing them leaves it paused" {
+  tab = open_waltz()
+  count_in(tab)
+  tab.click("How to play")
+  wait(10s)
+  expect tab.is_visible("Keep the tune")
+  tab.press("escape")
+  expect not tab.is_visible("Keep the tune") and tab.is_visible("Carry on")
+}
+
+test "muting is remembered, and applies to the next dance" {
+  tab = open_waltz()
+  count_in(tab)
+  expect Speaker.set_muted.calls.last()?.args.is_muted == false
+  tab.click("Mute")
+  expect Speaker.set_muted.calls.last()?.args.is_muted == true
+
+  // A page that's unloading can't reach a test's fake speaker, so this stops the music first.
+  tab.click("Pause")
+  tab.reload()
+  tab.click("Play")
+  expect Speaker.set_muted.calls.last()?.args.is_muted == true
+  tab.click("Mute")
+  expect Speaker.set_muted.calls.last()?.args.is_muted == false
+}

@@ -43,6 +43,9 @@ pub fn Performance.ending(self) -> Ending? {
 // The step that the next tick is in.
 pub fn Performance.step(self) -> Int { @tick / ticks_per_step }
 
+// The note that the tune asked for in the latest tick.
+pub fn Performance.wanted(self) -> Pitch { @tune.steps[(@tick - 1) / ticks_per_step].pitch }
+
 // How hard water is coming out of the pipe, from 0 to 1.
 pub fn Performance.gush(self) -> F64 {
   if @heard is none { 0.0 } else { F64(flow(@bellows.travel)) / F64(flow(capacity)) }

@@ -1,4 +1,4 @@
-.review { display: grid; grid-auto-rows: minmax(0, 1fr); gap: 0.5rem; height: 100%; padding: 0.5rem var(--gutter) 0.7rem; }
+.review { display: grid; flex: 1; grid-auto-rows: minmax(0, 1fr); gap: 0.5rem; height: 100%; padding: 0.5rem var(--gutter) 0.7rem; }
 
 figure { display: grid; grid-template-rows: auto minmax(0, 1fr); gap: 0.25rem; margin: 0; }
 figcaption { display: flex; gap: 0.6rem; margin: 0; color: var(--faint); font-size: 0.85rem; }

@@ -1,4 +1,4 @@
-.roll { display: block; width: 100%; height: 100%; }
+.roll { flex: 1; min-width: 0; height: 100%; }
 
 .lane { fill: #0a111b; }
 .limit { stroke: var(--alarm); stroke-opacity: 0.55; stroke-width: 2; }

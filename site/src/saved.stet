@@ -10,13 +10,16 @@ type StarCount = Int where 0 <= it <= 3
 data Record { stars: Map<Text, StarCount> = Map() }
 Record is Json
 
-data Preferences { shows_chalk: Bool = false }
+data Preferences { shows_chalk: Bool = false, is_muted: Bool = false }
 Preferences is Json
 
 live preferences = storage.slot("bilge-accordion.preferences", Preferences {})
 live record = storage.slot("bilge-accordion.record", Record {})
 
 pub live shows_chalk = @preferences.value.shows_chalk
+pub live is_muted = @preferences.value.is_muted
+
+pub fn toggle_mute() { @preferences.change(it => it.is_muted = not it.is_muted) }
 
 pub fn toggle_chalk() {
   @preferences.change(it => it.shows_chalk = not it.shows_chalk)

@@ -17,6 +17,7 @@ const tremolo_cents = 6.0
 data Voice { hand: Hand, envelope: GainNode, reeds: List<OscillatorNode> }
 
 var rig: Rig? = none
+var volume = 1.0
 var voices: List<Voice> = []
 
 // What to add to a time on the frames' clock, in seconds, to get one on the audio clock.
@@ -39,7 +40,7 @@ pub Synth is Speaker {
 action wake_rig() {
   restart if running
 
-  if @rig is none and window.supports("AudioContext") { @rig = Rig(AudioContext()) }
+  if @rig is none and window.supports("AudioContext") { @rig = Rig(AudioContext(), @volume) }
   made = @rig else return
   await made.context.resume() catch _ {}
 }
@@ -95,6 +96,7 @@ fn release(voice: Voice, at: F64) {
 }
 
 fn set_volume(level: F64) {
+  @volume = level
   made = @rig else return
   made.volume.gain.set_target_at_time(level, made.context.current_time, 0.01)
 }

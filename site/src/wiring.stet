@@ -12,8 +12,8 @@ pub data Rig {
   water: GainNode,
 }
 
-pub fn Rig.new(context: AudioContext) -> Rig {
-  volume = GainNode(context)
+pub fn Rig.new(context: AudioContext, level: F64) -> Rig {
+  volume = GainNode(context, gain: level)
   limiter = DynamicsCompressorNode(context, threshold: -10, ratio: 8)
   limiter.connect(volume)
   volume.connect(context.destination)

@@ -1,0 +1,43 @@
+// The rules, in full.
+import widgets/dialog
+
+import ./crowd { notes_to_return }
+import ./keyboard { Keyboard }
+
+pub view Help(on.close) {
+  <dialog.Dialog class="help" aria-label="How to play" on.close={on.close()}>
+    <h2 tabindex="-1" autofocus>"How to play"</h2>
+    <p>
+      "Hold Space, the down arrow, the mouse or a finger to "
+      <b class="push">"push"</b>
+      " the bellows shut. Let go to "
+      <b class="pull">"pull"</b>
+      " them open. Escape pauses."
+    </p>
+    <h3>"Keep the tune"</h3>
+    <p>
+      "Every key has two notes, and the fingers find the right one if your direction has it. "
+      <b class="push">"D and F♯"</b>
+      " need a push, "
+      <b class="pull">"G and C♯"</b>
+      " need a pull, and "
+      <b>"E, A and B"</b>
+      " go either way."
+    </p>
+    <div class="chart"><Keyboard/></div>
+    <p>
+      "A note counts if it’s right for more than half of its length. Each one that isn’t sends a dancer home, and {notes_to_return} in a row bring one back."
+    </p>
+    <h3>"Lift the water"</h3>
+    <p>
+      "A stroke spends its first three eighth notes filling the pipe. After that it pumps harder the longer it lasts, and any turn lets the water fall back. On the dotted line, the drop is where the water starts, and the cross is where the air runs out."
+    </p>
+    <p>
+      "Bellows that are fully shut or fully open make no sound and pump nothing. If the flood reaches the accordion, or the last dancer leaves, the dance is over."
+    </p>
+    <p>
+      "Every tune is checked first, so there’s always a way through without a wrong note or a gasp. The old hand will show you."
+    </p>
+    <footer><button class="primary" on.click={on.close()}>"Got it"</button></footer>
+  </dialog.Dialog>
+}
