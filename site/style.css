@@ -55,6 +55,10 @@ h1, h2, h3 { font-family: var(--font-heading); }
   .wordy { position: absolute; width: 1px; overflow: hidden; clip-path: inset(50%); white-space: nowrap; }
 }
 
+@media (height < 30rem) and (orientation: landscape) {
+  .foot { display: none; }
+}
+
 /* On an upright phone, the card and the thumb's pad take turns under the roll. */
 @media (width < 52rem) and (orientation: portrait) {
   .dance { grid-template-rows: minmax(9rem, 1fr) auto min(47vw, 16rem) minmax(20dvh, auto); }

@@ -10,7 +10,7 @@ pub view Actions() {
   if session.phase is not :playing | :ending {
     <TuneButtons/>
   } else if session.player == :old_hand {
-    <button on.click={session.stop()}><Icon name={icons.square}/>"Stop"</button>
+    <button on.click={session.stop()}><Icon name={icons.square}/>"Stop watching"</button>
   } else {
     <button disabled={session.phase == :ending} on.click={session.pause()}>
       <Icon name={icons.pause}/>"Pause"

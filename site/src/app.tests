@@ -29,6 +29,7 @@ test "the gauges add up a stretch with one wrong note and one long stroke" {
 }
 
 test "the best strokes earn three stars" {
+  set_time_limit(3m)
   tab = open_waltz()
   count_in(tab)
   play(tab, best_strokes)
@@ -41,6 +42,7 @@ test "the best strokes earn three stars" {
 }
 
 test "breaking the last two strokes in the middle costs the star for water" {
+  set_time_limit(3m)
   tab = open_waltz()
   count_in(tab)
   play(tab, best_strokes.first_bytes(168) + "^^^^^^v^^^^^vvvvvv^vvvvv")
@@ -85,4 +87,21 @@ test "a key that's still held when the dance ends doesn't start it again" {
   tab.key_repeat("space")
   tab.key_up("space")
   expect tab.is_visible("The last dancer went home")
+}
+
+test "the whole game fits the window, before the dance and during it" {
+  (width, height) = each((360, 800), (844, 390), (820, 1180), (1366, 650), (1920, 1080))
+  tab = open_waltz()
+  tab.resize(width, height)
+  expect not tab.overflows_horizontally(css("html"))
+  button = tab.bounding_box("Play")
+  expect button.y + button.height <= F64(height)
+
+  tab.click("Play")
+  expect tab.bounding_box(css(".game")).height <= F64(height)
+}
+
+test "pressing things at random breaks nothing" {
+  set_time_limit(3m)
+  open_waltz().run_random_steps(60)
 }

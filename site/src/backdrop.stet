@@ -6,6 +6,7 @@ pub view Backdrop() {
   <Sky/>
   <Street/>
   <Harbor/>
+  <Oddments/>
   <Roof/>
   <Hall/>
   <Vault/>
@@ -123,6 +124,22 @@ view Harbor() {
       stroke="#bfe9f2"
       stroke-opacity="0.22"
       stroke-width="1.5"
+    />
+  }
+}
+
+// A buried chest under the street, and a shoal that's waiting to be let in.
+view Oddments() {
+  <g transform="translate(-430 300) rotate(-9)" stroke="#7d6533" stroke-width="3">
+    <path d="M -30 20 V -8 Q -30 -22 -14 -22 H 14 Q 30 -22 30 -8 V 20 Z" fill="#3d2a1e"/>
+    <path d="M -30 -4 H 30 M -17 -22 V 20 M 17 -22 V 20 M 0 -8 v 12"/>
+  </g>
+  for i in 0..7 {
+    <path
+      transform="translate({326 + i * 27} {276 + i * i * 17 % 64})"
+      d="M 0 0 q 11 -9 23 -1 l 7 -5 v 12 l -7 -5 q -12 8 -23 -1"
+      fill="#5fa9ba"
+      opacity="0.45"
     />
   }
 }

@@ -43,6 +43,16 @@ footer button { flex: auto; }
 
 @keyframes pop { from { scale: 0; } }
 
+/* In a low window the card may cover more than the picture, so that it never makes the page scroll. */
+@media (height < 45rem) and (orientation: landscape) {
+  .notice { grid-area: 1 / 1 / -1; align-self: start; }
+}
+
+@media (height < 30rem) and (orientation: landscape) {
+  .notice { width: 23rem; gap: 0.4rem; padding: 0.7rem 1rem; }
+  h2 { font-size: 1.15rem; }
+}
+
 @media (width < 52rem) and (orientation: portrait) {
   .notice {
     grid-area: foot;

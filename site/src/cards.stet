@@ -23,7 +23,12 @@ view Welcome() {
       "Your accordion is also the cellar’s pump. It fingers the tune by itself, and you work the bellows."
     </p>
     <ul>
-      <li><b class="push">"Hold"</b> " to push, and " <b class="pull">"let go"</b> " to pull."</li>
+      <li>
+        <b class="push">"Hold"</b>
+        " Space or the screen to push, and "
+        <b class="pull">"let go"</b>
+        " to pull."
+      </li>
       <li><b>"Hollow notes"</b> " sound either way, so change direction there."</li>
       <li><b class="water">"Long strokes"</b> " lift the water, but don’t run out of air."</li>
     </ul>
@@ -42,7 +47,7 @@ view Paused() {
     <p>"Even the sea is waiting. You’ll be counted back in."</p>
     <footer>
       <button class="primary" autofocus on.click={session.resume()}>"Carry on"</button>
-      <button on.click={session.start()}>"Start over"</button>
+      <button on.click={session.start(by: session.player)}>"Start over"</button>
     </footer>
   </section>
 }
@@ -55,7 +60,7 @@ view Lesson() {
   <section class="notice">
     <h2>"That’s how it’s done"</h2>
     <p>
-      "Switch on the chalk marks to have that route drawn for you. The old hand keeps well clear of the limits, so a bolder player can pump more."
+      "Switch on the chalk marks to have that route drawn for you. The old hand keeps clear of the limits, so a bolder player may pump more."
     </p>
     <footer>
       <button class="primary" autofocus on.click={session.start()}>"Your turn"</button>

@@ -26,7 +26,7 @@ pub view Help(on.close) {
     </p>
     <div class="chart"><Keyboard/></div>
     <p>
-      "A note counts if it’s right for more than half of its length. Each one that isn’t sends a dancer home, and {notes_to_return} in a row bring one back."
+      "A note counts if it’s right for more than half of its length. Each one that isn’t sends a dancer home, and {notes_to_return} right notes in a row bring one back."
     </p>
     <h3>"Lift the water"</h3>
     <p>

@@ -27,9 +27,18 @@ span { color: var(--faint); }
 }
 
 @media (width < 52rem) and (orientation: portrait) {
-  .legend { padding-block: var(--gutter); }
-  li { flex: 1; flex-direction: column; justify-content: center; border: 1px solid var(--edge); text-align: center; }
-  b { font-size: 1.4rem; }
-  .push { flex: 2; }
+  .legend {
+    flex-direction: column;
+    align-items: center;
+    height: calc(100% - 2 * var(--gutter));
+    margin: var(--gutter);
+    border: 2px solid var(--edge);
+    border-radius: 1.2rem;
+    background: var(--panel);
+    font-size: 1rem;
+  }
+
+  .legend:has(.push.active) { border-color: var(--push); }
+  b { font-size: 1.3rem; }
   .either { display: none; }
 }

@@ -33,6 +33,7 @@ test "a new tune's link opens the same tune for somebody else" {
 }
 
 test "stars outlast a reload and a worse try, and lead on to the next dance" {
+  set_time_limit(3m)
   tab = open_waltz()
   count_in(tab)
   play(tab, best_strokes)

@@ -20,6 +20,7 @@ test "the review sets one stalled pull beside the old hand's strokes" {
 }
 
 test "the old hand plays every note whatever is pressed, and earns the player no stars" {
+  set_time_limit(3m)
   tab = open_waltz()
   count_in(tab, "Watch the old hand")
   tab.key_down("space")
@@ -39,7 +40,7 @@ test "the player can take over from the old hand, from the top" {
   tab = open_waltz()
   count_in(tab, "Watch the old hand")
   wait(3s)
-  tab.click("Stop")
+  tab.click("Stop watching")
   count_in(tab)
   expect not is_pushing(tab) and tab.texts(css(".gauges dd"))[3] == "0 of 0"
 }

@@ -16,7 +16,7 @@ const lane_bottom = lane_top + lane_height
 
 // The viewBox is what a phone shows. A wider window sees further, up to this many steps.
 const steps_behind = 5
-const steps_ahead = 56
+const steps_ahead = 64
 const widest = playhead_x + steps_ahead * step_width
 
 fn x_of(tick: Int) -> F64 { F64(tick * step_width) / F64(ticks_per_step) }
@@ -49,6 +49,8 @@ pub view Roll() {
   >
     <Grain/>
     <rect class="lane" y={lane_top} width={widest} height={lane_height}/>
+    <text class="limit-name" x="10" y={lane_top + 19}>"fully open"</text>
+    <text class="limit-name" x="10" y={lane_bottom - 9}>"fully shut"</text>
     <g
       class="scroll"
       transform="translate({(F64(playhead_x) - x_of(session.playhead)).to_fixed(1)})"
@@ -70,8 +72,6 @@ pub view Roll() {
       }
     </g>
     <path class="limit" d="M 0 {lane_top} H {widest} M 0 {lane_bottom} H {widest}"/>
-    <text class="limit-name" x="10" y={lane_top + 19}>"fully open"</text>
-    <text class="limit-name" x="10" y={lane_bottom - 9}>"fully shut"</text>
     if session.phase == :playing and session.count_in > 0 { <CountIn/> }
     <path class="playhead" d="M {playhead_x} 4 V {lane_bottom + 14}"/>
     <g transform="translate({(F64(playhead_x) - x_of(session.playhead)).to_fixed(1)})"><Bead/></g>
