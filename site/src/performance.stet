@@ -69,6 +69,14 @@ pub fn Performance.play(edit self, direction: Direction) {
     offers(direction, pitch) and (pitch == wanted) == offers(direction, wanted)
   }
 
+  // The bellows move one notch, and lift what a stroke of that length does.
+  claim if not is_at_limit {
+    @bellows.air == old @bellows.air + (if direction == :push { -1 } else { 1 })
+      and @pumped == old @pumped + flow(@bellows.travel)
+  }
+
+  claim @bellows.direction == direction
+
   // The cellar loses just the water that's counted as pumped.
   claim @depth == max(0, min(brim, old @depth + @leak - (@pumped - old @pumped)))
 

@@ -20,6 +20,7 @@ pub fn voicing(performance: Performance, dance: Dance, bass_key: BassKey) -> Voi
     any key: Key { key.pitch(direction).midi == reed }
   }
 
+  claim every reed in result.right_hand { performance.heard?.midi == reed }
   claim every reed in result.left_hand { reed == held.bass or held.reeds().has(reed) }
 
   pitch = performance.heard else return Voicing {}
