@@ -37,8 +37,6 @@ pub proof fn plan_has_room(tune: Tune, tick: Int) {
   spec change = if tune.plan[step] == :pull { 1 } else { -1 }
   claim 0 < planned_air(tune, tick) < capacity
   claim planned_air(tune, tick + 1) == planned_air(tune, tick) + change
-
-  prove air_after(tune.plan[..step + 1]) == air_after(tune.plan[..step]) + change * ticks_per_step
 }
 
 pub fn Tune.checked(steps: [Step], plan: [Direction]) -> Tune? {
