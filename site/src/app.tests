@@ -26,6 +26,9 @@ test "the gauges add up a stretch with one wrong note and one long stroke" {
 
   // Nine steps lift 64,980 drops, while 66,240 leak in. The seventh note is the last to have ended.
   expect tab.texts(css(".gauges dd")) == ["50%", "7 of 8", "18", "6 of 7"]
+
+  // That was 12 of the tune's 192 steps.
+  expect (tab.attribute(css(".progress"), "style") else "").contains("width: 6%")
 }
 
 test "the best strokes earn three stars" {

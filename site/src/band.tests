@@ -27,6 +27,24 @@ test "the right strokes sound the tune, over a bass that follows the bellows" {
   expect struck(:left) == [[38], [52, 55, 59], [52, 55, 59]]
 }
 
+test "the fingers lift between notes, but not in the middle of a long one" {
+  tab = open_waltz()
+  count_in(tab)
+  play(tab, "^^^")
+  expect presses(:right) == [[83], [], [79], []]
+}
+
+test "the water is heard only once the pipe is full" {
+  tab = open_waltz()
+  count_in(tab)
+  play(tab, "^^^")
+  expect Speaker.pour.calls.all(call => call.args.gush == 0.0)
+
+  // That's one step past priming, of the eleven that a full stroke has.
+  play(tab, "^")
+  expect Speaker.pour.calls.last()?.args.gush == 60.0 / 660.0
+}
+
 test "pushing on a G sounds the A that shares its key, until the bellows turn" {
   tab = open_waltz()
   count_in(tab)

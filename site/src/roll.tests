@@ -16,6 +16,10 @@ test "the notes are shown in order, each with the direction that it needs" {
   // The fifth note starts at step 6 and lasts 3 steps, and a step is 32 wide.
   expect numbers(tab, ".note:nth-of-type(5)", "transform") == [192]
   expect numbers(tab, ".note:nth-of-type(5) .band", "width") == [96]
+
+  // The first note is a high B, which is drawn nine notes of the scale above the fifth, a low G.
+  expect numbers(tab, ".note:nth-of-type(1) > g", "transform") == [16, 28]
+  expect numbers(tab, ".note:nth-of-type(5) > g", "transform") == [16, 64]
 }
 
 // The lane runs from 272, when shut, up to 104, so a step of air is 12 high.
