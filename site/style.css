@@ -42,6 +42,7 @@ h1, h2, h3 { font-family: var(--font-heading); }
     "foot" auto / minmax(0, 1fr);
   margin: 0;
   padding: 0;
+  outline: none;
 }
 
 .stage { position: relative; grid-area: stage; min-height: 7rem; overflow: hidden; }

@@ -7,12 +7,13 @@ import ./saved
 import ./session
 
 pub view Actions() {
-  if session.phase is not :playing | :ending {
+  // A paused dance keeps its button, or a double click on Pause could land on New tune.
+  if session.phase is :ready | :over {
     <TuneButtons/>
   } else if session.player == :old_hand {
     <button on.click={session.stop()}><Icon name={icons.square}/>"Stop watching"</button>
   } else {
-    <button disabled={session.phase == :ending} on.click={session.pause()}>
+    <button disabled={session.phase != :playing} on.click={session.pause()}>
       <Icon name={icons.pause}/>"Pause"
     </button>
   }

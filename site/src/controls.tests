@@ -60,6 +60,14 @@ test "a pause stops the tune, which goes on from the same place after a count-in
   expect numbers(tab, ".bead", "transform") == [160, 176]
 }
 
+test "a second click on Pause can't throw the dance away" {
+  tab = open_waltz()
+  expect tab.is_visible("New tune")
+  count_in(tab)
+  tab.click("Pause")
+  expect tab.is_disabled("Pause") and not tab.is_visible("New tune")
+}
+
 test "leaving the tab pauses the tune, and lets go of a held key" {
   tab = open_waltz()
   count_in(tab)
