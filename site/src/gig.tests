@@ -75,3 +75,21 @@ test "the stars for notes and for water are earned apart" {
   plan = gig.model.tune.plan
   expect gig.stars(play_through(gig, it => plan[max(0, it.step() - 1)])) == [:finish, :water]
 }
+
+// Follows the plan, but goes the other way at these ticks.
+fn with_twitches(gig: Gig, ticks: [Int]) -> Performance {
+  play_through(gig, it => {
+    if ticks.has(it.tick) { it.planned_direction().reversed() } else { it.planned_direction() }
+  })
+}
+
+test "90% of 526 pints is rounded down, so 473 earn the star for water and 472 don't" {
+  gig = Gig(:waltz, 3)
+  expect pints(gig.model.pumped) == 526
+
+  enough = with_twitches(gig, [900, 1500])
+  expect pints(enough.pumped) == 473 and gig.stars(enough) == Star.all
+
+  too_little = with_twitches(gig, [900, 1400])
+  expect pints(too_little.pumped) == 472 and gig.stars(too_little) == [:finish, :melody]
+}

@@ -30,6 +30,7 @@ pub type Performance {
 }
   claim 0 <= @tick <= @tune.steps.size * ticks_per_step
   claim if @heard is some(pitch) { offers(@bellows.direction, pitch) }
+  claim @pumped >= 0
 
 pub fn Performance.new(tune: Tune, leak: Size) -> Performance { Performance { tune, leak } }
 
