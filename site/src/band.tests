@@ -1,6 +1,6 @@
 import test_tabs { wait }
 
-import ./driving { Earpiece, count_in, open_waltz, play }
+import ./driving { Earpiece, best_strokes, count_in, open_waltz, play }
 import ./speaker { Hand }
 
 with test_tabs, Speaker = Earpiece {}
@@ -25,6 +25,29 @@ test "the right strokes sound the tune, over a bass that follows the bellows" {
   // That's B G E C♯, over a low D and then two E minor chords.
   expect struck(:right) == [[83], [79], [76], [73]]
   expect struck(:left) == [[38], [52, 55, 59], [52, 55, 59]]
+}
+
+test "every note of a whole tune reaches the speaker on time, and so does every oom-pah-pah" {
+  set_time_limit(3m)
+  tab = open_waltz()
+  count_in(tab)
+  play(tab, best_strokes)
+
+  notes = Gig(:waltz, 2).notes
+  expect struck(:right).flat_map(reeds => reeds) == notes.map(note => note.pitch.midi)
+
+  // A step lasts 270 ms, and a finger lifts 22.5 ms early.
+  times = Speaker.press.calls.filter(it => it.args.hand == :right).map(it => it.args.time)
+  expect times.size == 2 * 96
+  for i, note in notes {
+    expect (times[2 * i] - times[0] - F64(270 * note.start)).abs() < 0.01
+    expect (times[2 * i + 1] - times[2 * i] + 22.5 - F64(270 * note.length)).abs() < 0.01
+  }
+
+  // A bar has a bass and two chords. The bellows turn during bar 19's bass, which changes its reed.
+  expect struck(:left).map(reeds => "{reeds.size}").join("")
+    == "133".repeat(18) + "1133" + "133".repeat(13)
+  expect is_quiet()
 }
 
 test "the fingers lift between notes, but not in the middle of a long one" {

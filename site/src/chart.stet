@@ -52,6 +52,9 @@ claim every key: Key { key.push != key.pull }
 claim every pitch: Pitch { offers(:push, pitch) or offers(:pull, pitch) }
 
 pub fn Key.pitch(self, direction: Direction) -> Pitch {
+  // Other claims read the chart through this, so they couldn't tell if it read the wrong column.
+  claim result == if direction == :push { @push } else { @pull }
+
   match direction {
     :push => @push
     :pull => @pull
@@ -111,6 +114,8 @@ pub table BassKey | push: Chord | pull: Chord {
 }
 
 pub fn BassKey.chord(self, direction: Direction) -> Chord {
+  claim result == if direction == :push { @push } else { @pull }
+
   match direction {
     :push => @push
     :pull => @pull

@@ -57,6 +57,8 @@ pub fn Tune.ticks(self) -> Int { @steps.size * ticks_per_step }
 
 // Whether this step is the last of its note.
 pub fn Tune.ends_note(self, step: Int) -> Bool {
+  claim result == (step + 1 == @steps.size or not @steps[step].is_tied)
+
   not @steps[step].is_tied or step == @steps.size - 1
 }
 

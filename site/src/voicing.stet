@@ -23,6 +23,20 @@ pub fn voicing(performance: Performance, dance: Dance, bass_key: BassKey) -> Voi
   claim every reed in result.right_hand { performance.heard?.midi == reed }
   claim every reed in result.left_hand { reed == held.bass or held.reeds().has(reed) }
 
+  // While there's air, the right hand sounds for all of a note but its last five ticks.
+  claim if performance.heard is some(heard) {
+    result.right_hand == if is_between_notes(performance) { [] } else { [heard.midi] }
+  }
+
+  // The left hand keeps to the dance's pattern.
+  claim if performance.heard is not none {
+    match left_hand_part(dance, performance.tick - 1) {
+      :bass => result.left_hand == [held.bass]
+      :chord => result.left_hand == [held.root, held.third, held.fifth]
+      :rest => result.left_hand.is_empty()
+    }
+  }
+
   pitch = performance.heard else return Voicing {}
   step = (performance.tick - 1) / ticks_per_step
   ticks_left = (step + 1) * ticks_per_step - performance.tick
@@ -43,6 +57,19 @@ fn left_hand(dance: Dance, step: Int, ticks_left: Int) -> LeftHand {
   now = pattern[step % pattern.size]
   is_lifted = pattern[(step + 1) % pattern.size] != now and ticks_left < left_hand_gap
   if is_lifted { :rest } else { now }
+}
+
+// These two have their own numbers, so that a wider gap in the code can't pass for a lifted finger.
+spec fn is_between_notes(performance: Performance) -> Bool {
+  latest = performance.tick - 1
+  latest % 60 >= 55 and performance.tune.ends_note(latest / 60)
+}
+
+// Each part of the pattern is let go 18 ticks before the next one is due.
+spec fn left_hand_part(dance: Dance, tick: Int) -> LeftHand {
+  pattern = dance.oom_pah()
+  now = pattern[tick / 60 % pattern.size]
+  if now == pattern[(tick + 18) / 60 % pattern.size] { now } else { :rest }
 }
 
 pub fn hertz(reed: Int) -> F64 { 440.0 * 2.0.pow(F64(reed - 69) / 12.0) }
