@@ -27,7 +27,18 @@ pub type Crowd {
 
 pub fn Crowd.new() -> Crowd { Crowd {} }
 
+// Whether this is what a crowd becomes after a note. The six is the rule's own number.
+pub spec fn Crowd.follows(self, before: Crowd, verdict: Verdict) -> Bool {
+  if verdict != :right {
+    return @streak == 0 and @dancers == max(0, before.dancers - 1)
+  }
+
+  is_one_back = @streak % 6 == 0 and before.dancers < full_floor
+  @streak == before.streak + 1 and @dancers == before.dancers + if is_one_back { 1 } else { 0 }
+}
+
 pub fn Crowd.hear(edit self, verdict: Verdict) {
+  claim @follows(old self, verdict)
   claim if verdict == :right {
     @dancers >= old @dancers
   } else {

@@ -32,7 +32,21 @@ pub type Performance {
   claim if @heard is some(pitch) { offers(@bellows.direction, pitch) }
   claim @pumped >= 0
 
-pub fn Performance.new(tune: Tune, leak: Size) -> Performance { Performance { tune, leak } }
+pub fn Performance.new(tune: Tune, leak: Size) -> Performance {
+  claim result.tick == 0 and result.verdicts.is_empty() and result.has_judged_all_heard()
+
+  Performance { tune, leak }
+}
+
+// Nothing that has been played so far will count toward the next verdict.
+pub spec fn Performance.has_judged_all_heard(self) -> Bool {
+  @hearing.right == 0 and @hearing.wrong == 0 and @hearing.silent == 0
+}
+
+// Whether this many ticks are waiting for a verdict, of which this many were right.
+pub spec fn Performance.has_heard(self, right: Int, ticks: Int) -> Bool {
+  @hearing.right == right and @hearing.right + @hearing.wrong + @hearing.silent == ticks
+}
 
 pub fn Performance.ending(self) -> Ending? {
   if @depth == brim { return Ending.flooded }
@@ -80,6 +94,30 @@ pub fn Performance.play(edit self, direction: Direction) {
 
   // The cellar loses just the water that's counted as pumped.
   claim @depth == max(0, min(brim, old @depth + @leak - (@pumped - old @pumped)))
+
+  // The tune moves on by a tick, which counts for its note only if that note was heard.
+  claim @tick == old @tick + 1 and identical(@tune, old @tune) and @leak == old @leak
+  spec is_right = not is_at_limit and offers(direction, wanted)
+  spec right = old @hearing.right + if is_right { 1 } else { 0 }
+  spec wrong = old @hearing.wrong + if not is_right and not is_at_limit { 1 } else { 0 }
+  spec silent = old @hearing.silent + if is_at_limit { 1 } else { 0 }
+  spec has_note_ended = (old @tick + 1) % ticks_per_step == 0 and (old @tune).ends_note(old @step())
+  claim if not has_note_ended {
+    @hearing.right == right
+      and @hearing.wrong == wrong
+      and @hearing.silent == silent
+      and @verdicts == old @verdicts
+      and @crowd == old @crowd
+  }
+
+  // A note gets one verdict as it ends, and the dancers act on it.
+  claim if has_note_ended {
+    @verdicts.last() is some(verdict)
+      and @verdicts == old @verdicts + [verdict]
+      and (verdict == :right) == (right * 2 > right + wrong + silent)
+      and @crowd.follows(old @crowd, verdict)
+      and @has_judged_all_heard()
+  }
 
   note = @tune.steps[@step()].pitch
   @squeeze(direction, finger(note, direction))

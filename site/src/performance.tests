@@ -18,6 +18,16 @@ test "each note gets one verdict, however long it is" {
   expect performance.crowd.dancers == 7 and performance.ending() == :finished
 }
 
+test "a note that's right for exactly half its length costs a dancer, and one tick more saves it" {
+  (right_ticks, verdict, dancers) = each((60, Verdict.wrong, 7), (61, Verdict.right, 8))
+  var performance = Performance(tune_of("D-", "vv"), 0)
+  for tick in 0..120 {
+    performance.play(if tick < right_ticks { :push } else { :pull })
+  }
+
+  expect performance.verdicts == [verdict] and performance.crowd.dancers == dancers
+}
+
 test "a push that goes on too long falls silent while the flood rises" {
   performance = played(tune_of("AAAAAADDDD", "^^^^vvvvvv"), "vvvvvvvvvv", leak: 100)
   expect performance.verdicts[6..] == [:right, :silent, :silent, :silent]
