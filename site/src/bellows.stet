@@ -28,6 +28,8 @@ pub fn Bellows.new() -> Bellows { Bellows {} }
 
 // How many more ticks they can move in this direction.
 pub fn Bellows.room(self, direction: Direction) -> Air {
+  claim if direction == :push { @air - result == 0 } else { @air + result == capacity }
+
   match direction {
     :push => @air
     :pull => capacity - @air
@@ -58,6 +60,15 @@ pub fn Bellows.work(edit self, direction: Direction) -> Size {
 
 // The drops lifted in one tick, this far into a stroke. The water keeps gathering speed.
 pub fn flow(travel: Air) -> Size { max(0, travel - priming_ticks) }
+
+// The first three eighth notes of a stroke lift nothing, and each tick after them lifts more.
+pub proof fn flow_grows_once_primed(travel: Air) {
+  claim if travel <= 3 * ticks_per_step {
+    flow(travel) == 0
+  } else {
+    flow(travel) > flow(travel - 1)
+  }
+}
 
 // The drops lifted by a whole stroke.
 pub fn stroke_yield(travel: Air) -> Int { flow(travel) * (flow(travel) + 1) / 2 }

@@ -90,6 +90,9 @@ pub fn Performance.play(edit self, direction: Direction) {
       and @pumped == old @pumped + flow(@bellows.travel)
   }
 
+  // A stroke goes on until the bellows turn, whatever the tune and the dancers do meanwhile.
+  spec travel = if direction == old @bellows.direction { old @bellows.travel } else { 0 }
+  claim @bellows.travel == travel + if is_at_limit { 0 } else { 1 }
   claim @bellows.direction == direction
 
   // The cellar loses just the water that's counted as pumped.

@@ -1,6 +1,8 @@
 // The rules that span several calls. Each function here plays the real game and looks at what came
 // of it, as a test would, but its claims are proved for every input. The page never calls them.
-import ./bellows { ticks_per_step }
+import ./bellows {
+  Air, capacity, long_strokes_pump_most, stroke_yield, ticks_per_step, yield_is_sum_of_flow,
+}
 import ./chart { BassKey, Direction, offers }
 import ./dance { Dance }
 import ./performance { Performance }
@@ -24,6 +26,61 @@ pub fn offered_note_sounds(
   note = performance.tune.steps[performance.tick / ticks_per_step].pitch
   performance.play(direction)
   voicing(performance, dance, bass_key).right_hand == [note.midi]
+}
+
+// Whether a new stroke would begin here, and the tune has this many ticks left for it.
+spec fn can_begin_stroke(performance: Performance, direction: Direction, ticks: Int) -> Bool {
+  (direction != performance.bellows.direction or performance.bellows.travel == 0)
+    and performance.tick + ticks <= performance.tune.steps.size * ticks_per_step
+}
+
+// Plays a stroke, which may stall at a limit, and returns the water that it lifted. That's the
+// formula's yield for the distance that the bellows really moved.
+pub fn play_stroke(edit performance: Performance, direction: Direction, ticks: Size) -> Int {
+  proved require can_begin_stroke(performance, direction, ticks)
+  spec room = old performance.bellows.room(direction)
+  claim result == stroke_yield(min(ticks, room))
+  claim (result > 0) == (min(ticks, room) > 3 * ticks_per_step)
+
+  pumped_before = performance.pumped
+  for played in 0..ticks {
+    invariant performance.tick + ticks - played <= performance.tune.steps.size * ticks_per_step
+    invariant performance.bellows.room(direction) == room - min(played, room)
+    invariant min(played, room)
+      == if direction == performance.bellows.direction { performance.bellows.travel } else { 0 }
+    invariant performance.pumped == pumped_before + stroke_yield(min(played, room))
+
+    proof yield_is_sum_of_flow(min(played + 1, room))
+    performance.play(direction)
+  }
+
+  performance.pumped - pumped_before
+}
+
+// One stroke lifts more than two that add up to its length, wherever in whichever tunes they're
+// played, unless it's too short to lift anything.
+pub fn one_stroke_beats_two(
+  edit whole: Performance,
+  edit first: Performance,
+  edit second: Performance,
+  directions: [Direction; 3],
+  first_ticks: Air,
+  second_ticks: Air,
+) -> Bool {
+  proved require first_ticks > 0 and second_ticks > 0
+  proved require 3 * ticks_per_step
+    < first_ticks + second_ticks
+    <= whole.bellows.room(directions[0])
+  proved require can_begin_stroke(whole, directions[0], first_ticks + second_ticks)
+  proved require can_begin_stroke(first, directions[1], first_ticks)
+  proved require can_begin_stroke(second, directions[2], second_ticks)
+  claim result
+
+  proof long_strokes_pump_most(first_ticks, second_ticks)
+  together = play_stroke(edit whole, directions[0], first_ticks + second_ticks)
+  first_drops = play_stroke(edit first, directions[1], first_ticks)
+  second_drops = play_stroke(edit second, directions[2], second_ticks)
+  together > first_drops + second_drops
 }
 
 // Whether the first note to end after the tick `start` does so this many ticks later.
