@@ -19,6 +19,14 @@ test "a tune has whole parts, and ends on a long tonic" (dance: Dance, mode: Mod
   }
 }
 
+test "a held note keeps one pitch" (dance: Dance, mode: Mode, seed: u16) {
+  steps = composed(dance, mode, seed).steps
+  expect steps.any(step => step.is_tied)
+  for i, step in steps {
+    if step.is_tied { expect steps.get(i + 1)?.pitch == step.pitch }
+  }
+}
+
 test "a seed always gives the same tune, and another seed gives another" {
   expect composed(:jig, :e_dorian, 1).steps == composed(:jig, :e_dorian, 1).steps
   expect composed(:jig, :e_dorian, 1).steps != composed(:jig, :e_dorian, 2).steps

@@ -58,7 +58,12 @@ pub fn Gig.new(dance: Dance, number: Number) -> Gig {
   }
 }
 
-pub fn Gig.begin(self) -> Performance { Performance(@model.tune, @model.leak) }
+pub fn Gig.begin(self) -> Performance {
+  // The player gets the very tune and leak that the plan was checked against.
+  claim identical(result.tune, @model.tune) and result.leak == @model.leak and result.tick == 0
+
+  Performance(@model.tune, @model.leak)
+}
 
 pub type Star = finish | melody | water
 

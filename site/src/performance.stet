@@ -34,6 +34,7 @@ pub type Performance {
 
 pub fn Performance.new(tune: Tune, leak: Size) -> Performance {
   claim result.tick == 0 and result.verdicts.is_empty() and result.has_judged_all_heard()
+  claim identical(result.tune, tune) and result.leak == leak
 
   Performance { tune, leak }
 }
@@ -49,6 +50,14 @@ pub spec fn Performance.has_heard(self, right: Int, ticks: Int) -> Bool {
 }
 
 pub fn Performance.ending(self) -> Ending? {
+  spec is_afloat = @depth < brim
+  claim (result == :flooded) == not is_afloat
+  claim (result == :deserted) == (is_afloat and @crowd.dancers == 0)
+
+  // Nobody finishes under water or to an empty floor, even if that comes with the very last tick.
+  claim (result == :finished)
+    == (is_afloat and @crowd.dancers > 0 and @tick == @tune.steps.size * ticks_per_step)
+
   if @depth == brim { return Ending.flooded }
   if @crowd.dancers == 0 { return Ending.deserted }
   if @tick == @tune.ticks() { return Ending.finished }
@@ -70,7 +79,8 @@ pub fn Performance.right_notes(self) -> Int { @verdicts.count(verdict => verdict
 
 pub fn Performance.play(edit self, direction: Direction) {
   require @tick < @tune.ticks()
-  spec wanted = old @tune.steps[old @step()].pitch
+  spec step = old @tick / ticks_per_step
+  spec wanted = old @tune.steps[step].pitch
   spec is_at_limit = old @bellows.air == if direction == :push { 0 } else { capacity }
 
   // Bellows at a limit are silent and lift nothing, while the flood rises.
@@ -104,7 +114,7 @@ pub fn Performance.play(edit self, direction: Direction) {
   spec right = old @hearing.right + if is_right { 1 } else { 0 }
   spec wrong = old @hearing.wrong + if not is_right and not is_at_limit { 1 } else { 0 }
   spec silent = old @hearing.silent + if is_at_limit { 1 } else { 0 }
-  spec has_note_ended = (old @tick + 1) % ticks_per_step == 0 and (old @tune).ends_note(old @step())
+  spec has_note_ended = (old @tick + 1) % ticks_per_step == 0 and (old @tune).ends_note(step)
   claim if not has_note_ended {
     @hearing.right == right
       and @hearing.wrong == wrong
@@ -167,13 +177,14 @@ pub fn Performance.planned_direction(self) -> Direction { @tune.plan[@step()] }
 
 // Plays the tune by its plan. This ties the check of a tune to the game itself.
 pub fn rehearse(tune: Tune, leak: Size) -> Performance {
+  claim identical(result.tune, tune) and result.leak == leak
   claim result.tick == tune.ticks() or result.depth == brim
   claim result.silent_ticks == 0 and result.crowd.dancers == full_floor
   claim every verdict in result.verdicts { verdict == :right }
 
   var rehearsal = Performance(tune, leak)
   while rehearsal.ending() is none {
-    invariant identical(rehearsal.tune, tune) and rehearsal.is_flawless()
+    invariant identical(rehearsal.tune, tune) and rehearsal.leak == leak and rehearsal.is_flawless()
     invariant rehearsal.bellows.air == planned_air(tune, rehearsal.tick)
 
     proof plan_has_room(tune, rehearsal.tick)

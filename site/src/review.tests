@@ -1,6 +1,6 @@
 import test_tabs { css, wait }
 
-import ./driving { Earpiece, count_in, is_pushing, numbers, open_waltz }
+import ./driving { Earpiece, best_strokes, count_in, is_pushing, numbers, open_waltz, play }
 import ./speaker { Speaker }
 
 with test_tabs, Speaker = Earpiece {}
@@ -53,4 +53,15 @@ test "chalk marks trace the old hand's strokes, and are remembered" {
 
   // It pushes for two steps, pulls for eight, and pushes for two.
   expect numbers(tab, ".chalk", "points")[..8] == [0, 188, 64, 212, 320, 116, 384, 140]
+}
+
+test "chalk marks cost no star" {
+  set_time_limit(3m)
+  tab = open_waltz()
+  tab.click("Chalk marks")
+  count_in(tab)
+  play(tab, best_strokes)
+  wait(2s)
+  expect tab.count(css(".goals .earned")) == 3
+  expect tab.count(css("[aria-label='3 of 3 stars']")) == 1
 }
