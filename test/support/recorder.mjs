@@ -1,0 +1,86 @@
+// Records what the built page sends to the loudspeaker. The page isn't changed: the browser gives it
+// an audio context that renders to memory, and frames that follow that context's clock. So the
+// sound doesn't depend on how fast or how busy the machine is.
+import { runInPage } from "./chromium.mjs"
+
+export const sampleRate = 48_000
+
+// Each move is `{ at, click }`, `{ at, keydown }` or `{ at, keyup }`, in seconds after Play.
+export async function record({ address, seconds, moves = [], frameRate = 60 }) {
+  const setup = `(${installRecorder})(${sampleRate}, ${seconds}, ${frameRate})`
+  const call = `record(${JSON.stringify(moves.toSorted((a, b) => a.at - b.at))})`
+  const base64 = await runInPage(process.env.SITE, address, setup, call)
+  return new Float32Array(new Uint8Array(Buffer.from(base64, "base64")).buffer)
+}
+
+// This runs in the page, so it can't use anything else in this file.
+function installRecorder(sampleRate, seconds, frameRate) {
+  const context = new OfflineAudioContext(1, Math.ceil(seconds * sampleRate), sampleRate)
+  const render = context.resume.bind(context)
+  context.resume = async () => {}
+  window.AudioContext = function () {
+    return context
+  }
+
+  let now = 0
+  let lastRequest = 0
+  const requests = new Map()
+  performance.now = () => now * 1000
+  window.cancelAnimationFrame = request => requests.delete(request)
+  window.requestAnimationFrame = callback => {
+    requests.set(++lastRequest, callback)
+    return lastRequest
+  }
+
+  const settle = () => scheduler.postTask(() => {}, { priority: "background" })
+
+  async function drawFrame() {
+    const callbacks = [...requests.values()]
+    requests.clear()
+    for (const callback of callbacks) callback(now * 1000)
+    await settle()
+  }
+
+  function button(name) {
+    const buttons = [...document.querySelectorAll("button")]
+    return buttons.find(it => (it.ariaLabel ?? it.textContent) === name)
+  }
+
+  async function make({ at, click, keydown, keyup }) {
+    if (click) {
+      button(click).click()
+    } else {
+      const key = keydown ?? keyup
+      const event = new KeyboardEvent(keydown ? "keydown" : "keyup", { key, bubbles: true })
+      Object.defineProperty(event, "timeStamp", { value: at * 1000 })
+      document.querySelector("main").dispatchEvent(event)
+    }
+
+    await settle()
+  }
+
+  window.record = async moves => {
+    while (!button("Play")) await drawFrame()
+
+    // Painting the inn would take most of the time.
+    document.body.style.display = "none"
+    await make({ click: "Play" })
+
+    let rendered
+    for (let frame = 1; frame / frameRate < seconds - 0.01; frame++) {
+      await drawFrame()
+      now = frame / frameRate
+      const reached = context.suspend(now)
+      if (rendered) render()
+      else rendered = context.startRendering()
+      await reached
+      while (moves[0]?.at <= now) await make(moves.shift())
+    }
+
+    render()
+    const reader = new FileReader()
+    reader.readAsDataURL(new Blob([(await rendered).getChannelData(0)]))
+    await new Promise(resolve => (reader.onload = resolve))
+    return reader.result.split(",")[1]
+  }
+}
