@@ -50,8 +50,8 @@ function assertReeds(sound, step, note, arrow) {
     const cents = spectrum.centsOff(reed)
     assert(Math.abs(cents) <= 10, `step ${step}: ${reed} is ${cents} cents out`)
 
-    // A melody note's reeds lie either side of it, and at times they cancel in any one harmonic.
-    const harmonics = [-6, 0, 6].flatMap(tuning => [1, 2, 3].map(n => n * hertz(reed, tuning)))
+    // A melody note's reeds lie either side of it. An octave too high would have no odd harmonics.
+    const harmonics = [-6, 0, 6].flatMap(tuning => [1, 3].map(n => n * hertz(reed, tuning)))
     const level = Math.max(...harmonics.map(frequency => spectrum.level(frequency)))
     assert(level > -30, `step ${step}: ${reed} is only at ${level} dB`)
   }
@@ -78,6 +78,18 @@ function assertFallsSilent(sound, time) {
   assertQuieter(sound, time + 0.15, time + 0.2, -40)
   assertQuieter(sound, time + 0.5, time + 0.6, -60)
   assertQuieter(sound, time + 1.2, time + 1.3, -100)
+}
+
+// A reed's peaks are 50 dB high, and noise has them up to about 17 by chance. A short beep has no
+// sharp peak, but nearly all of its power is in one place.
+function hasPitch(sound, from, to) {
+  const spectrum = new Spectrum(sound, from, to)
+  return spectrum.sharpestPeak() > 22 || spectrum.shareOfLoudestPitch() > 0.35
+}
+
+function assertNoise(sound, from, to, level) {
+  assertLouder(sound, from, to, level)
+  assert(!hasPitch(sound, from, to), `from ${from} s to ${to} s, there's a pitch`)
 }
 
 const wholeTune = await play(208, strokes(bestStrokes))
@@ -127,4 +139,24 @@ test("Mute silences everything until it's pressed again", async () => {
   const sound = await play(6, [{ at: at(-1), click: "Mute" }, { at: at(3), click: "Mute" }])
   assertQuieter(sound, at(0), at(3), -100)
   assertReeds(sound, 4, "C#5", "^")
+})
+
+test("the count-in and the foot are noise, and a reed isn't", async () => {
+  const sound = await play(15, [])
+  for (const step of [-4, -2, 12]) assertNoise(sound, at(step - 1), at(step + 1), -45)
+  assert(hasPitch(sound, at(0), at(2)))
+})
+
+// These two listen once the last note's echo has died.
+test("the applause is noise, and nothing sounds after it", () => {
+  assertNoise(wholeTune, at(192) + 1.2, at(192) + 2.2, -45)
+  assertQuieter(wholeTune, at(206), at(207), -100)
+})
+
+test("the wave that ends a flooded dance is noise, and nothing sounds after it", async () => {
+  // A twitch at the end of every step keeps the notes but lifts nothing, so step 65 is the last.
+  const twitches = range(0, 66).map(i => turn(bestStrokes[i] === "v" ? "^" : "v", at(i + 1) - 0.01))
+  const sound = await play(80, [...strokes(bestStrokes.slice(0, 66)), ...twitches])
+  assertNoise(sound, at(70), at(72), -80)
+  assertQuieter(sound, at(78), at(79), -100)
 })

@@ -52,6 +52,22 @@ export class Spectrum {
     return best(range(-150, 151), cents => mean(harmonics(cents)))
   }
 
+  // The most that any frequency up to 5 kHz stands above the 200 Hz around it.
+  sharpestPeak() {
+    const { levels, spacing } = this
+    const reach = Math.round(100 / spacing)
+    const height = i => levels[i] - mean(levels.subarray(i - reach, i + reach + 1))
+    return Math.max(...range(reach, Math.round(5000 / spacing)).map(height))
+  }
+
+  // How much of the power is within a semitone of the loudest frequency, from 0 to 1.
+  shareOfLoudestPitch() {
+    const { levels } = this
+    const loudest = levels.indexOf(levels.reduce((a, b) => Math.max(a, b)))
+    const power = part => part.reduce((sum, level) => sum + 10 ** (level / 10), 0)
+    return power(levels.subarray(loudest / 1.06, loudest * 1.06 + 1)) / power(levels)
+  }
+
   // The frequencies that are louder than `level`, and than those on either side of them.
   peaks(level) {
     const { levels, spacing } = this
