@@ -4,6 +4,7 @@ import widgets/toasts
 import widgets/tooltips
 
 import ./actions { Actions }
+import ./band
 import ./cards { Card }
 import ./controls { Surface }
 import ./fingers { Fingers }
@@ -18,6 +19,10 @@ import ./speaker { Speaker }
 import ./synth { Synth }
 
 with Speaker = Synth {}
+
+// Only the band sounds a reed, so no other part of the page can ask for a pitch that's off the
+// chart.
+claim never uses Speaker.press except [band.follow, band.hush]
 
 view Page() {
   <main
