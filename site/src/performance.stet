@@ -187,6 +187,7 @@ pub fn rehearse(tune: Tune, leak: Size) -> Performance {
     invariant identical(rehearsal.tune, tune) and rehearsal.leak == leak and rehearsal.is_flawless()
     invariant rehearsal.bellows.air == planned_air(tune, rehearsal.tick)
 
+    // The plan has room for this tick, so it sounds.
     proof plan_has_room(tune, rehearsal.tick)
     rehearsal.play(rehearsal.planned_direction())
   }

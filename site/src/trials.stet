@@ -1,8 +1,6 @@
 // The rules that span several calls. Each function here plays the real game and looks at what came
 // of it, as a test would, but its claims are proved for every input. The page never calls them.
-import ./bellows {
-  Air, capacity, long_strokes_pump_most, stroke_yield, ticks_per_step, yield_is_sum_of_flow,
-}
+import ./bellows { Air, long_strokes_pump_most, stroke_yield, ticks_per_step, yield_is_sum_of_flow }
 import ./chart { BassKey, Direction, offers }
 import ./dance { Dance }
 import ./performance { Performance }
@@ -44,10 +42,11 @@ pub fn play_stroke(edit performance: Performance, direction: Direction, ticks: S
 
   pumped_before = performance.pumped
   for played in 0..ticks {
-    invariant performance.tick + ticks - played <= performance.tune.steps.size * ticks_per_step
     invariant performance.bellows.room(direction) == room - min(played, room)
     invariant min(played, room)
       == if direction == performance.bellows.direction { performance.bellows.travel } else { 0 }
+
+    // The water so far is the yield of the distance so far.
     invariant performance.pumped == pumped_before + stroke_yield(min(played, room))
 
     proof yield_is_sum_of_flow(min(played + 1, room))
@@ -105,7 +104,6 @@ pub fn play_note(edit performance: Performance, directions: [Direction]) -> Int 
 
   var right_ticks = 0
   for played, direction in directions {
-    invariant identical(performance.tune, old performance.tune)
     invariant performance.tick == old performance.tick + played
     invariant if played < directions.size {
       performance.has_heard(right_ticks, played)
