@@ -2,13 +2,20 @@
 import ./session
 
 fn is_bellows_key(event: KeyEvent) -> Bool { event.key == " " or event.key == "ArrowDown" }
+fn is_shortcut(event: KeyEvent) -> Bool { event.ctrl or event.meta or event.alt }
+
+pub fn hold_key(event: KeyEvent) {
+  if is_bellows_key(event) and not is_shortcut(event) {
+    session.hold(:key(event.key), event.time_stamp)
+  }
+}
 
 pub fn key_down(event: KeyEvent) {
-  if event.ctrl or event.meta or event.alt { return }
+  if is_shortcut(event) { return }
   if is_bellows_key(event) {
     // A key that's still held when the tune stops mustn't press whichever button comes up next.
     if session.phase is :playing | :ending or event.repeat { event.prevent_default() }
-    session.hold(:key(event.key), event.time_stamp)
+    hold_key(event)
   } else if event.key == "Escape" and not event.repeat {
     if session.phase == :paused { session.resume() } else { session.pause() }
   }
@@ -34,7 +41,9 @@ pub view Surface(children: view(), ...div) {
     on.pointermove={}
     on.pointerup={pointer_up(event)}
     on.pointercancel={pointer_up(event)}
-    on.contextmenu={if session.phase == :playing { event.prevent_default() }}
+    on.contextmenu={
+      if session.phase == :playing { event.prevent_default() } else { session.step_away() }
+    }
   >
     children()
   </div>

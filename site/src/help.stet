@@ -1,11 +1,18 @@
 // The rules, in full.
 import widgets/dialog
 
+import ./controls
 import ./crowd { notes_to_return }
 import ./keyboard { Keyboard }
 
 pub view Help(on.close) {
-  <dialog.Dialog class="help" aria-label="How to play" on.close={on.close()}>
+  // The page doesn't hear a key that's pressed in a dialog, and it may still be held afterward.
+  <dialog.Dialog
+    class="help"
+    aria-label="How to play"
+    on.close={on.close()}
+    on.keydown={controls.hold_key(event)}
+  >
     <h2 tabindex="-1" autofocus>"How to play"</h2>
     <p>
       "Hold Space, the down arrow, the mouse or a finger to "

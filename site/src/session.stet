@@ -28,6 +28,7 @@ pub var player = Player.you
 // The ticks that are left before the tune starts, or goes on after a pause.
 pub var count_in = full_count_in()
 
+// These follow the player's hands in every phase, since a key may be held right through a pause.
 var grips: List<Grip> = []
 
 // The time of the latest tick, on the frames' clock.
@@ -73,7 +74,6 @@ pub fn stop() {
   pause()
   @performance = @current.begin()
   @count_in = full_count_in()
-  @grips = []
   @player = :you
   @phase = :ready
 }
@@ -88,8 +88,13 @@ pub fn pause() {
   if @phase != :playing { return }
   band.hush(@ticked_at else 0.0)
   @count_in = full_count_in()
-  @grips = []
   @phase = :paused
+}
+
+// For when another window or the browser's menu takes the input. A release there is never reported.
+pub fn step_away() {
+  pause()
+  @grips = []
 }
 
 pub fn resume() {
@@ -101,7 +106,7 @@ pub fn resume() {
 // The tune first catches up to the event, so that a turn lands when it was made and not at a frame.
 pub fn hold(grip: Grip, time: F64) {
   catch_up(time)
-  if @phase == :playing and not @grips.has(grip) { @grips.push(grip) }
+  if not @grips.has(grip) { @grips.push(grip) }
 }
 
 pub fn let_go(grip: Grip, time: F64) {
@@ -123,11 +128,10 @@ task show_result {
   @phase = :over
 }
 
-// A key that's let go in another window is never reported, and a hidden tab gets no frames.
 task pause_when_away {
   loop {
     await Window.wait_for(["blur", "visibilitychange"])
-    pause()
+    step_away()
   }
 }
 

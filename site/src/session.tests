@@ -16,6 +16,51 @@ test "a key that's held right through a pause is still pushing after it" {
   expect is_playing(tab) and is_pushing(tab)
 }
 
+test "the mouse may be held through one pause, and let go while the rules are open" {
+  tab = open_waltz()
+  count_in(tab)
+  tab.hover(css(".score"))
+  tab.pointer_down()
+  tab.press("escape")
+  tab.press("escape")
+  expect is_playing(tab) and is_pushing(tab)
+
+  tab.press_in("How to play", "enter")
+  tab.pointer_up()
+  tab.press("escape")
+  tab.press("escape")
+  expect is_playing(tab) and not is_pushing(tab)
+}
+
+test "a key may be pressed, held or let go while the rules are open" {
+  tab = open_waltz()
+  count_in(tab)
+  tab.click("How to play")
+  tab.key_down("down")
+  tab.press("escape")
+  tab.press("escape")
+  expect is_playing(tab) and is_pushing(tab)
+
+  tab.click("How to play")
+  tab.press("escape")
+  tab.press("escape")
+  expect is_playing(tab) and is_pushing(tab)
+
+  tab.click("How to play")
+  tab.key_up("down")
+  tab.press("escape")
+  tab.press("escape")
+  expect is_playing(tab) and not is_pushing(tab)
+}
+
+test "the browser's menu can't leave the mouse holding the bellows" {
+  tab = open_waltz()
+  Control.mouse.press(tab)
+  tab.fire_event(css(".score"), "contextmenu")
+  tab.press_in("Play", "enter")
+  expect is_playing(tab) and not is_pushing(tab)
+}
+
 type Control = space | down | mouse
 
 fn Control.press(self, tab: BrowserTab) {
@@ -31,7 +76,6 @@ fn Control.release(self, tab: BrowserTab) {
   if self == :mouse { tab.pointer_up() } else { tab.key_up(@name) }
 }
 
-// While they read the rules, the player lets go of everything.
 type Move = work(Control) | escape | start | start_over | read_rules
 
 test "the bellows push just while something is held, whenever it was pressed" (moves: [Move; 12]) {
@@ -39,11 +83,14 @@ test "the bellows push just while something is held, whenever it was pressed" (m
   tab = open_waltz()
   var held = List<Control>()
   for move in moves {
+    is_reading = tab.is_visible("Keep the tune")
     match move {
       :work(control) if held.has(control) => {
         control.release(tab)
         held.retain(other => other != control)
       }
+      // The rules cover everything that can be clicked.
+      :work(:mouse) | :start | :start_over | :read_rules if is_reading => {}
       :work(control) => {
         control.press(tab)
         held.push(control)
@@ -51,12 +98,7 @@ test "the bellows push just while something is held, whenever it was pressed" (m
       :escape => tab.press("escape")
       :start => if not is_playing(tab) { tab.press_in(css(".notice .primary"), "enter") }
       :start_over => if tab.is_visible("Start over") { tab.press_in("Start over", "enter") }
-      :read_rules => {
-        tab.press_in("How to play", "enter")
-        for control in held { control.release(tab) }
-        held.clear()
-        tab.press("escape")
-      }
+      :read_rules => tab.press_in("How to play", "enter")
     }
 
     if is_playing(tab) { expect is_pushing(tab) == not held.is_empty() }
