@@ -60,6 +60,15 @@ test "a pause stops the tune, which goes on from the same place after a count-in
   expect numbers(tab, ".bead", "transform") == [160, 176]
 }
 
+test "Escape pauses while the mouse rests on Mute" {
+  tab = open_waltz()
+  count_in(tab)
+  tab.hover("Mute")
+  wait(1s)
+  tab.press("escape")
+  expect tab.is_visible("Carry on")
+}
+
 test "a second click on Pause can't throw the dance away" {
   tab = open_waltz()
   expect tab.is_visible("New tune")
