@@ -1,4 +1,4 @@
-import test_tabs { css, wait }
+import test_tabs { BrowserTab, css, wait }
 
 import ./driving { count_in, is_pushing, numbers, open_waltz, play, wait_steps }
 
@@ -67,6 +67,33 @@ test "Escape pauses while the mouse rests on Mute" {
   wait(1s)
   tab.press("escape")
   expect tab.is_visible("Carry on")
+}
+
+// It first waits for anything that might pop up, and afterward it carries on.
+fn expect_escape_pauses(tab: BrowserTab) {
+  wait(1s)
+  tab.press("escape")
+  expect tab.is_visible("Carry on")
+  tab.press_in("Carry on", "enter")
+}
+
+test "one Escape pauses, whichever button the mouse is on" {
+  tab = open_waltz()
+  tab.click(each("Play", "Watch the old hand"))
+  for box in tab.bounding_boxes(css("button")) {
+    tab.point_at(css(".game"), box.x + box.width / 2.0, box.y + box.height / 2.0)
+    expect_escape_pauses(tab)
+  }
+}
+
+test "one Escape pauses, whichever button has the focus" {
+  tab = open_waltz()
+  tab.click("Play")
+  for tabs_past in 0..tab.count(css("button:not([tabindex='-1'])")) + 1 {
+    tab.focus(css("[role=tab][aria-selected=true]"))
+    for _ in 0..tabs_past { tab.press("tab") }
+    expect_escape_pauses(tab)
+  }
 }
 
 test "a second click on Pause can't throw the dance away" {
