@@ -46,6 +46,7 @@ view Page() {
       <Surface class="foot"><Legend/></Surface>
     </tabs.Panel>
     <toasts.ToastList/>
-    <tooltips.Tooltips/>
+    // A tooltip takes Escape for itself, and during a dance that key has to pause.
+    if session.phase != :playing { <tooltips.Tooltips/> }
   </main>
 }

@@ -96,6 +96,15 @@ test "one Escape pauses, whichever button has the focus" {
   }
 }
 
+test "the tooltips come back once the music stops" {
+  tab = open_waltz()
+  count_in(tab)
+  tab.press("escape")
+  tab.hover("Mute")
+  wait(1s)
+  expect tab.texts(css("[role=tooltip]")) == ["Mute"]
+}
+
 test "a second click on Pause can't throw the dance away" {
   tab = open_waltz()
   expect tab.is_visible("New tune")
