@@ -40,6 +40,13 @@ test "two fingers hold until both are lifted, or the browser takes them" {
   expect not is_pushing(tab)
 }
 
+test "a finger on the gauges pushes" {
+  tab = open_waltz()
+  count_in(tab)
+  tab.finger_down(css(".gauges dl"), 50.0, 10.0)
+  expect is_pushing(tab)
+}
+
 test "Space starts the dance, and then doesn't press a button that has the focus" {
   tab = open_waltz()
   tab.press("space")
