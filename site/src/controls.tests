@@ -1,4 +1,4 @@
-import test_tabs { BrowserTab, css, wait }
+import test_tabs { BoundingBox, BrowserTab, css, wait }
 
 import ./driving { count_in, is_pushing, numbers, open_waltz, play, wait_steps }
 
@@ -45,6 +45,31 @@ test "a finger on the gauges pushes" {
   count_in(tab)
   tab.finger_down(css(".gauges dl"), 50.0, 10.0)
   expect is_pushing(tab)
+}
+
+test "during a dance, everything below the masthead pushes, except its buttons" {
+  set_time_limit(3m)
+  (width, height) = each((360, 800), (844, 390), (1366, 768))
+  tab = open_waltz()
+  tab.resize(width, height)
+  tab.click("Play")
+  panel = tab.bounding_box(css(".dance"))
+  buttons = tab.bounding_boxes(css(".dance button"))
+  for y in 5..panel.height.to_int_clamped(0, height) by 50 {
+    for x in [5, width * 3 / 4, width - 5] {
+      spot = BoundingBox { x: panel.x + F64(x), y: panel.y + F64(y), width: 1.0, height: 1.0 }
+      if buttons.any(button => button.overlaps(spot)) { continue }
+      tab.finger_down(css(".dance"), F64(x), F64(y))
+      expect is_pushing(tab)
+      tab.finger_up()
+    }
+  }
+
+  tab.hover("Pause")
+  tab.pointer_down()
+  expect not is_pushing(tab)
+  tab.pointer_up()
+  expect tab.is_visible("Carry on")
 }
 
 test "Space starts the dance, and then doesn't press a button that has the focus" {
