@@ -103,8 +103,3 @@ test "the whole game fits the window, before the dance and during it" {
   tab.click("Play")
   expect tab.bounding_box(css(".game")).height <= F64(height)
 }
-
-test "pressing things at random breaks nothing" {
-  set_time_limit(3m)
-  open_waltz().run_random_steps(60)
-}

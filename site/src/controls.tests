@@ -59,9 +59,12 @@ test "during a dance, everything below the masthead pushes, except its buttons" 
     for x in [5, width * 3 / 4, width - 5] {
       spot = BoundingBox { x: panel.x + F64(x), y: panel.y + F64(y), width: 1.0, height: 1.0 }
       if buttons.any(button => button.overlaps(spot)) { continue }
-      tab.finger_down(css(".dance"), F64(x), F64(y))
+
+      // The browser would move a finger onto a button that's merely near it.
+      tab.point_at(css(".dance"), F64(x), F64(y))
+      tab.pointer_down()
       expect is_pushing(tab)
-      tab.finger_up()
+      tab.pointer_up()
     }
   }
 
@@ -162,4 +165,10 @@ test "reloading in the middle of a dance, with the real sound on, starts afresh"
   play(tab, "vv^^")
   tab.reload()
   expect tab.is_visible("Play")
+}
+
+// This needs the real sound, since it reloads, and a page that's unloading can't reach a fake.
+test "pressing things at random breaks nothing" {
+  set_time_limit(3m)
+  open_waltz().run_random_steps(60)
 }
