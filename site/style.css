@@ -46,11 +46,12 @@ h1, h2, h3 { font-family: var(--font-heading); }
 }
 
 .stage { position: relative; grid-area: stage; min-height: 7rem; overflow: hidden; }
+.strip { grid-area: gauges; }
 .score { display: flex; grid-area: score; background: var(--panel); }
 .foot { grid-area: foot; }
 
-.stage, .score, .foot { user-select: none; -webkit-user-select: none; -webkit-tap-highlight-color: transparent; }
-.is-playing :is(.stage, .score, .foot) { touch-action: none; cursor: pointer; }
+.stage, .score, .foot, .is-playing .strip { user-select: none; -webkit-user-select: none; -webkit-tap-highlight-color: transparent; }
+.is-playing :is(.stage, .strip, .score, .foot) { touch-action: none; cursor: pointer; }
 
 @media (width < 70rem) {
   .wordy { position: absolute; width: 1px; overflow: hidden; clip-path: inset(50%); white-space: nowrap; }

@@ -34,7 +34,7 @@ view Page() {
     <tabs.Panel id="dances" class="dance">
       <Surface class="stage"><Scene/></Surface>
       <Card/>
-      <Gauges><Actions/></Gauges>
+      <Surface class="strip"><Gauges><Actions/></Gauges></Surface>
       <Surface class="score">
         if session.phase == :over {
           <Review/>

@@ -1,7 +1,6 @@
 .gauges {
   position: relative;
   display: grid;
-  grid-area: gauges;
   grid-template-columns: minmax(0, 1fr) auto minmax(0, 1fr);
   align-items: center;
   gap: 0.4rem 1rem;
@@ -17,7 +16,7 @@ dl { display: grid; grid-template-columns: repeat(4, 6.5rem); gap: 0; margin: 0;
 dd { margin: 0; font-size: 1.2rem; font-weight: 700; font-variant-numeric: tabular-nums; line-height: 1.2; white-space: nowrap; }
 .urgent :is(dt, dd) { color: var(--alarm); }
 
-.actions { display: flex; justify-content: end; gap: 0.5rem; }
+.actions { display: flex; justify-self: end; gap: 0.5rem; }
 .progress { position: absolute; bottom: -1px; left: 0; height: 2px; background: var(--gold); transition: width 0.5s linear; }
 
 @media (width < 52rem) and (orientation: portrait) {

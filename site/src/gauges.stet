@@ -25,7 +25,8 @@ pub view Gauges(children: view()) {
         reading="{session.performance.right_notes()} of {session.performance.verdicts.size}"
       />
     </dl>
-    <div class="actions">children()</div>
+    // A press on a button mustn't work the bellows too.
+    <div class="actions" on.pointerdown={event.stop_propagation()}>children()</div>
     <div class="progress" style.width="{@progress}%"></div>
   </section>
 }
