@@ -1,4 +1,4 @@
-import test_tabs { css, wait }
+import test_tabs { BrowserTab, css, open_blank_tab, wait }
 
 import ./driving { Earpiece, best_strokes, count_in, open_waltz, play }
 
@@ -102,4 +102,20 @@ test "the whole game fits the window, before the dance and during it" {
 
   tab.click("Play")
   expect tab.bounding_box(css(".game")).height <= F64(height)
+}
+
+fn open_phone(width: Int, height: Int) -> BrowserTab {
+  tab = open_blank_tab()
+  tab.add_touch_screen()
+  tab.resize(width, height)
+  tab.visit("/")
+  tab.set_frame_rate(10)
+  tab
+}
+
+test "a phone on its side, under its address bar, shows where the bellows shut" {
+  tab = open_phone(800, 304)
+  tab.click("Play")
+  roll = tab.bounding_box(css(".roll"))
+  expect roll.y + roll.height <= 304.0
 }
