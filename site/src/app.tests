@@ -119,3 +119,22 @@ test "a phone on its side, under its address bar, shows where the bellows shut" 
   roll = tab.bounding_box(css(".roll"))
   expect roll.y + roll.height <= 304.0
 }
+
+test "on any phone, the whole roll is in view during a dance, and no button covers a gauge" {
+  set_time_limit(3m)
+  upright = [(320, 480), (360, 560), (390, 664), (430, 740)]
+  sideways = [(568, 280), (640, 280), (667, 320), (740, 304), (844, 340), (932, 380)]
+  (width, height) = each(upright[..] + sideways[..])
+  tab = open_phone(width, height)
+  for button in ["Watch the old hand", "Stop watching", "Play"] {
+    tab.click(button)
+    for gauge in tab.bounding_boxes(css(".gauges dl > div")) {
+      expect not tab.bounding_boxes(css(".actions button")).any(box => box.overlaps(gauge))
+    }
+
+    if tab.count(css(".is-playing")) == 0 { continue }
+    roll = tab.bounding_box(css(".roll"))
+    expect roll.y >= 0.0 and roll.y + roll.height <= F64(height)
+    expect not tab.overflows_horizontally(css("html"))
+  }
+}
