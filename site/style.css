@@ -57,7 +57,10 @@ h1, h2, h3 { font-family: var(--font-heading); }
   .wordy { position: absolute; width: 1px; overflow: hidden; clip-path: inset(50%); white-space: nowrap; }
 }
 
+/* On a phone on its side, the picture gives way, since it's the roll that a player has to see. */
 @media (height < 30rem) and (orientation: landscape) {
+  .dance { grid-template-rows: minmax(min-content, 1fr) auto min(9.5rem, 44dvh) auto; }
+  .stage { min-height: 0; }
   .foot { display: none; }
 }
 

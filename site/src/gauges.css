@@ -19,9 +19,14 @@ dd { margin: 0; font-size: 1.2rem; font-weight: 700; font-variant-numeric: tabul
 .actions { display: flex; justify-self: end; gap: 0.5rem; }
 .progress { position: absolute; bottom: -1px; left: 0; height: 2px; background: var(--gold); transition: width 0.5s linear; }
 
+@media (width < 52rem) {
+  .gauges { grid-template-columns: minmax(0, 1fr) auto minmax(max-content, 1fr); }
+  dl { grid-template-columns: repeat(4, 5.25rem); }
+  dd { font-size: 1rem; }
+}
+
 @media (width < 52rem) and (orientation: portrait) {
   .gauges { grid-template-columns: minmax(0, 1fr) auto; }
   h2 { font-size: 1.05rem; }
   dl { grid-area: 2 / 1 / 3 / 3; grid-template-columns: repeat(4, 1fr); }
-  dd { font-size: 1rem; }
 }
