@@ -33,12 +33,21 @@ test "any number gives a gig whose plan earns every star" (dance: Dance, number:
   expect performance.right_notes() == gig.notes.size
 }
 
+fn with_lag(gig: Gig, ms: Int) -> Performance {
+  lag = ms * 1000 / gig.dance.tick_micros
+  plan = gig.model.tune.plan
+  play_through(gig, it => plan[((it.tick - lag) / 60).clamp(0, plan.size - 1)])
+}
+
 test "following the plan 60 ms early or late still earns every star" {
   gig = Gig(each(Dance.all), each(1..=4))
-  lag = each(-60_000, 60_000) / gig.dance.tick_micros
-  plan = gig.model.tune.plan
-  performance = play_through(gig, it => plan[((it.tick - lag) / 60).clamp(0, plan.size - 1)])
-  expect gig.stars(performance) == Star.all
+  expect gig.stars(with_lag(gig, each(-60, 60))) == Star.all
+}
+
+test "a number whose first draft only just outlasts the flood can still be played 60 ms late" {
+  (dance, number) = each((Dance.reel, 3306), (Dance.jig, 3804), (Dance.polka, 42856))
+  gig = Gig(dance, number)
+  expect gig.stars(with_lag(gig, 60)) == Star.all
 }
 
 test "doing nothing, or jiggling the bellows, loses" {
