@@ -1,7 +1,7 @@
 // Everything about one dance that's settled before it's played.
 import random
 
-import ./bellows { drops_per_pint, pints }
+import ./bellows { drops_per_pint, pints, ticks_per_step }
 import ./cellar { brim, starting_depth }
 import ./composer
 import ./dance { Dance }
@@ -14,6 +14,9 @@ pub const last_number = 99_999
 
 // A tune that yields less than this has too few long strokes to be any fun.
 const least_drops_per_step = drops_per_pint * 5 / 4
+
+// How early or late a good player may be.
+const leeway_micros = 60_000
 
 // A dance and a number always give the same gig, so a link can name one.
 pub type Number = Int where 1 <= it <= last_number
@@ -39,6 +42,25 @@ pub type Gig {
   // The sea does come in, and yet the dance can be finished without a slip.
   claim @model.leak > 0 and @model.ending() == :finished
   claim @model.silent_ticks == 0 and every verdict in @model.verdicts { verdict == :right }
+
+  // It can be finished without perfect timing too.
+  claim has_leeway(@model, @dance)
+
+// Whether the plan still reaches the end if every turn is a little early, or a little late.
+fn has_leeway(model: Performance, dance: Dance) -> Bool {
+  leeway = leeway_micros / dance.tick_micros
+  finishes_with_lag(model, -leeway) and finishes_with_lag(model, leeway)
+}
+
+fn finishes_with_lag(model: Performance, ticks: Int) -> Bool {
+  plan = model.tune.plan
+  var trial = Performance(model.tune, model.leak)
+  while trial.ending() is none {
+    trial.play(plan[((trial.tick - ticks) / ticks_per_step).clamp(0, plan.size - 1)])
+  }
+
+  trial.ending() == :finished
+}
 
 pub fn Gig.new(dance: Dance, number: Number) -> Gig {
   var rng = random.stream(number, Int(dance))
