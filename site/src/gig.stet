@@ -74,7 +74,7 @@ pub fn Gig.new(dance: Dance, number: Number) -> Gig {
 
     // If a tune's long strokes all come late, even its plan may be flooded before it reaches them.
     model = rehearse(tune, leak)
-    if model.ending() == :finished {
+    if model.ending() == :finished and has_leeway(model, dance) {
       return Gig { dance, number, title, mode, notes: tune.notes(), model }
     }
   }
