@@ -85,6 +85,7 @@ pub fn Performance.play(edit self, direction: Direction) {
 
   // Bellows at a limit are silent and lift nothing, while the flood rises.
   claim (@heard is none) == is_at_limit
+  claim @silent_ticks == old @silent_ticks + if is_at_limit { 1 } else { 0 }
   claim if is_at_limit {
     @pumped == old @pumped and @depth == min(brim, old @depth + @leak)
   }
@@ -93,6 +94,11 @@ pub fn Performance.play(edit self, direction: Direction) {
   claim if @heard is some(pitch) {
     offers(direction, pitch) and (pitch == wanted) == offers(direction, wanted)
   }
+
+  // Even a wrong pitch comes from a key that has the tune's note.
+  claim @fingered is some(key)
+    and (key.push == wanted or key.pull == wanted)
+    and (is_at_limit or @heard == key.pitch(direction))
 
   // The bellows move one notch, and lift what a stroke of that length does.
   claim if not is_at_limit {
