@@ -43,9 +43,9 @@ const play = (steps, moves, frameRate) => record({ address, seconds: at(steps), 
 
 // Checks that just these reeds sound during a step, and that they're in tune. At their loudest
 // harmonic, a melody note is at about -20 dB, a chord's reed at -28, and noise and echoes at -46.
-function assertReeds(sound, step, note, arrow) {
+function assertReeds(sound, step, note, arrow, chords = leftHand) {
   const spectrum = new Spectrum(sound, at(step) + 0.06, at(step) + 0.24)
-  const reeds = [note, ...leftHand[arrow][step % 6]]
+  const reeds = [note, ...chords[arrow][step % 6]]
   for (const reed of reeds) {
     const cents = spectrum.centsOff(reed)
     assert(Math.abs(cents) <= 10, `step ${step}: ${reed} is ${cents} cents out`)
@@ -97,6 +97,19 @@ const wholeTune = await play(208, strokes(bestStrokes))
 test("each step of a whole tune sounds its note and its bass or chord, and no other pitch", () => {
   assert.equal(melody.length, 192)
   melody.forEach((note, step) => assertReeds(wholeTune, step, note, bestStrokes[step]))
+})
+
+test("a waltz in B minor sounds the other two chords, and the highest and lowest notes", async () => {
+  const arrows = "vvvvvv^^^^^^^^^^^^vvvvv^^^^^vvvvvvvvvvvv^^^"
+  const chords = {
+    "v": oomPahPah("B2", ["B3", "D3", "F#3"]),
+    "^": oomPahPah("A2", ["A3", "C#3", "E3"]),
+  }
+
+  const address = "/?dance=waltz&tune=79"
+  const sound = await record({ address, seconds: at(44), moves: strokes(arrows) })
+  const notes = [[0, "D5"], [2, "D5"], [6, "C#5"], [8, "B4"], [21, "D6"], [42, "C#4"]]
+  for (const [step, note] of notes) assertReeds(sound, step, note, arrows[step], chords)
 })
 
 test("a whole tune never clips", () => {
