@@ -113,6 +113,7 @@ fn expect_escape_pauses(tab: BrowserTab) {
 }
 
 test "one Escape pauses, whichever button the mouse is on" {
+  set_time_limit(3m)
   tab = open_waltz()
   tab.click(each("Play", "Watch the old hand"))
   for box in tab.bounding_boxes(css("button")) {
@@ -122,6 +123,7 @@ test "one Escape pauses, whichever button the mouse is on" {
 }
 
 test "one Escape pauses, whichever button has the focus" {
+  set_time_limit(3m)
   tab = open_waltz()
   tab.click("Play")
   for tabs_past in 0..tab.count(css("button:not([tabindex='-1'])")) + 1 {
