@@ -1,4 +1,5 @@
 // The night's dances, from the easiest to the hardest.
+import ./bellows { ticks_per_step }
 
 // A melody is built from cells, each of which stays on one chord.
 // - `tick_micros` is how long a tick lasts.
@@ -33,6 +34,8 @@ pub table Dance.form(self) -> Text {
 pub fn Dance.next(self) -> Dance? { Dance.all.get(Int(self) + 1) }
 
 pub fn Dance.count_in_steps(self) -> Int { @counts * @beat }
+
+pub fn Dance.bar_ticks(self) -> Int { @bar * ticks_per_step }
 
 // What the left hand plays on a step.
 pub type LeftHand = bass | chord | rest

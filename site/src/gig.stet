@@ -87,6 +87,8 @@ pub fn Gig.begin(self) -> Performance {
   Performance(@model.tune, @model.leak)
 }
 
+pub fn Gig.bar_count(self) -> Int { @model.tune.steps.size / @dance.bar }
+
 pub type Star = finish | melody | water
 
 // The second star takes 95% of the notes.

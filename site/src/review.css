@@ -1,12 +1,25 @@
-.review { display: grid; flex: 1; grid-auto-rows: minmax(0, 1fr); gap: 0.5rem; height: 100%; padding: 0.5rem var(--gutter) 0.7rem; }
+.review { display: flex; flex: 1; flex-direction: column; min-width: 0; height: 100%; padding: 0 var(--gutter) 0.1rem; }
 
-figure { display: grid; grid-template-rows: auto minmax(0, 1fr); gap: 0.25rem; margin: 0; }
+figure { display: grid; flex: 1; grid-template-rows: auto minmax(0, 1fr); gap: 0.25rem; min-height: 0; margin: 0.4rem 0 0; }
 figcaption { display: flex; gap: 0.6rem; margin: 0; color: var(--faint); font-size: 0.85rem; }
 figcaption b { color: var(--cream); }
 
 svg { width: 100%; height: 100%; overflow: visible; background: #0a111b; }
 path { stroke-linecap: round; vector-effect: non-scaling-stroke; }
 .slip { fill: var(--alarm); opacity: 0.3; }
+.barline { stroke: var(--cream); stroke-opacity: 0.13; }
 .priming { stroke: var(--cream); stroke-width: 1.5; }
 .lifting { stroke: var(--water); stroke-width: 3.5; }
 .stalled { stroke: var(--alarm); stroke-width: 3.5; }
+
+.bar-numbers { display: flex; margin: 0; padding: 0; list-style: none; color: var(--faint); font-size: 0.72rem; line-height: 1rem; }
+.bar-numbers li { flex: 1; container-type: inline-size; margin: 0; white-space: nowrap; }
+
+/* Where the bars are too narrow for their numbers, every second or fourth has one. */
+@container (width < 1.15rem) {
+  li:nth-child(even) span { display: none; }
+}
+
+@container (width < 0.55rem) {
+  li:nth-child(4n + 3) span { display: none; }
+}

@@ -8,7 +8,14 @@ pub view Review() {
   <div class="review">
     if session.player == :you { <Strokes name="You" performance={session.performance}/> }
     <Strokes name="The old hand" performance={session.current.model}/>
+    <BarNumbers/>
   </div>
+}
+
+view BarNumbers() {
+  <ol class="bar-numbers" aria-label="Bars">
+    for bar in 1..=session.current.bar_count() { <li><span>"{bar}"</span></li> }
+  </ol>
 }
 
 // The drawing's units are ticks across and air down, stretched to fit.
@@ -32,6 +39,9 @@ view Strokes(name: Str, performance: Performance) {
           width={note.length * ticks_per_step}
           height={capacity}
         />
+      }
+      for bar in 1..session.current.bar_count() {
+        <path class="barline" d="M {bar * session.current.dance.bar_ticks()} 0 V {capacity}"/>
       }
       for i, leg in performance.strokes.flat_map(track.legs) key i {
         <path

@@ -1,4 +1,4 @@
-import test_tabs { css, wait }
+import test_tabs { css, open_tab, wait }
 
 import ./driving { Earpiece, best_strokes, count_in, is_pushing, numbers, open_waltz, play }
 import ./speaker { Speaker }
@@ -16,7 +16,33 @@ test "the review sets one stalled pull beside the old hand's strokes" {
   // The first note to be lost is the G at step 6, which has air for only one of its three steps.
   expect tab.count(css("figure:first-child .slip")) == 8
   expect numbers(tab, ".slip:first-child", "x") == [360]
-  expect tab.count(css("figure:last-child :is(.slip, .stalled)")) == 0
+  expect tab.count(css("figure:last-of-type :is(.slip, .stalled)")) == 0
+}
+
+test "the drawing numbers the bars" {
+  tab = open_waltz()
+  count_in(tab)
+  wait(8s)
+  expect tab.texts(css(".bar-numbers li")) == List.filled_by(32, i => "{i + 1}")
+}
+
+test "each bar's number is under its bar, and none runs into the next" {
+  set_time_limit(3m)
+  (dance, bars) = each(("waltz", 32), ("polka", 64))
+  (width, height) = each((320, 480), (568, 280), (1366, 768))
+  tab = open_tab("/?dance={dance}")
+  tab.set_frame_rate(4)
+  tab.resize(width, height)
+  tab.click("Play")
+  wait(12s)
+  drawing = tab.bounding_box(css("figure:first-child svg"))
+  for i, box in tab.bounding_boxes(css(".bar-numbers li")) {
+    expect (box.x - drawing.x - drawing.width * F64(i) / F64(bars)).abs() < 1.0
+  }
+
+  shown = tab.bounding_boxes(css(".bar-numbers span"))
+  expect shown.size >= bars / 4
+  for i in 1..shown.size { expect shown[i - 1].x + shown[i - 1].width < shown[i].x }
 }
 
 test "the old hand plays every note whatever is pressed, and earns the player no stars" {

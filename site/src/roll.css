@@ -4,6 +4,7 @@
 .limit { stroke: var(--alarm); stroke-opacity: 0.55; stroke-width: 2; }
 .limit-name { fill: var(--faint); font-size: 13px; font-style: italic; }
 .barline { stroke: var(--cream); stroke-opacity: 0.13; }
+.bar-number { fill: var(--faint); font: 600 17px var(--font-sans); }
 .playhead { stroke: var(--cream); stroke-opacity: 0.7; stroke-width: 2; stroke-linecap: round; }
 
 .count-in { fill: var(--gold); font: 700 76px var(--font-heading); text-anchor: middle; }
@@ -46,3 +47,8 @@
   stroke-width: 5;
 }
 .bead.stalled :is(circle, text) { fill: var(--alarm); }
+
+/* A phone shows the roll at about half its size. */
+@media (width < 32rem) or (height < 30rem) {
+  .bar-number { font-size: 23px; }
+}

@@ -60,8 +60,12 @@ pub view Roll() {
         <NoteColumn note={note} verdict={session.performance.verdicts.get(i)}/>
       }
       for step in max(0, @first_step)..=min(@last_step, session.performance.tune.steps.size) {
-        if step % @bar == 0 {
-          <path class="barline" d="M {step * step_width} 6 V {lane_bottom}"/>
+        if step % @bar != 0 { continue }
+        <path class="barline" d="M {step * step_width} 6 V {lane_bottom}"/>
+        if step < session.performance.tune.steps.size {
+          <text class="bar-number" x={step * step_width + 5} y={lane_bottom + 19}>
+            "{step / @bar + 1}"
+          </text>
         }
       }
       if saved.shows_chalk or session.player == :old_hand { <Chalk/> }

@@ -22,6 +22,14 @@ test "the notes are shown in order, each with the direction that it needs" {
   expect numbers(tab, ".note:nth-of-type(5) > g", "transform") == [16, 64]
 }
 
+test "the bars are numbered from 1, each just after its line" {
+  tab = open_waltz()
+
+  // The roll reaches 64 steps ahead, of which the count-in takes six.
+  expect tab.texts(css(".bar-number")) == List.filled_by(10, i => "{i + 1}")
+  expect numbers(tab, ".scroll > text:nth-of-type(3)", "x") == [2 * 6 * 32 + 5]
+}
+
 // The lane runs from 272, when shut, up to 104, so a step of air is 12 high.
 test "the track follows the strokes, and the forecast ends where the air will" {
   tab = open_waltz()
