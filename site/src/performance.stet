@@ -181,6 +181,27 @@ fn Performance.judge_note(edit self) {
 // The direction that the tune's own plan takes at the next tick.
 pub fn Performance.planned_direction(self) -> Direction { @tune.plan[@step()] }
 
+pub fn Performance.follow_plan(edit self, until: Int) {
+  require @tick <= until <= @tune.ticks()
+
+  while @tick < until { @play(@planned_direction()) }
+}
+
+// The same moment for a player who steps in here. The bellows, the water and the stroke that's
+// under way stay as they are, and everything that's counted starts from nothing.
+pub fn Performance.taken_over(self) -> Performance {
+  Performance {
+    tune: @tune,
+    leak: @leak,
+    tick: @tick,
+    bellows: @bellows,
+    fingered: @fingered,
+    heard: @heard,
+    depth: @depth,
+    strokes: if @strokes.last() is some(stroke) { [Stroke { ..stroke, drops: 0 }] } else { [] },
+  }
+}
+
 // Plays the tune by its plan. This ties the check of a tune to the game itself.
 pub fn rehearse(tune: Tune, leak: Size) -> Performance {
   claim identical(result.tune, tune) and result.leak == leak
