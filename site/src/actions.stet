@@ -13,6 +13,12 @@ pub view Actions() {
   } else if session.player == :old_hand {
     <button on.click={session.stop()}><Icon name={icons.square}/>"Stop watching"</button>
   } else {
+    if session.practice is not none {
+      <button on.click={session.stop()}>
+        <Icon name={icons.square}/>
+        <span class="wordy">"Stop practising"</span>
+      </button>
+    }
     <button disabled={session.phase != :playing} on.click={session.pause()}>
       <Icon name={icons.pause}/>"Pause"
     </button>

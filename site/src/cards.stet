@@ -2,11 +2,21 @@
 import icons { Icon }
 
 import ./bellows { pints }
+import ./chooser { Chooser }
 import ./gig { Star }
 import ./performance { Ending }
+import ./practice { Practice }
 import ./session
 
 pub view Card() {
+  if session.practice is some(practice) and session.phase is :ready | :over {
+    <PracticeCard practice={practice}/>
+  } else {
+    <DanceCard/>
+  }
+}
+
+view DanceCard() {
   match session.phase {
     :ready => <Welcome/>
     :paused => <Paused/>
@@ -36,6 +46,7 @@ view Welcome() {
       <button class="primary" autofocus on.click={session.start()}>
         <Icon name={icons.play}/>"Play"
       </button>
+      <PractiseButton/>
       <WatchButton/>
     </footer>
   </section>
@@ -47,13 +58,28 @@ view Paused() {
     <p>"Even the sea is waiting. You’ll be counted back in."</p>
     <footer>
       <button class="primary" autofocus on.click={session.resume()}>"Carry on"</button>
-      <button on.click={session.start(by: session.player)}>"Start over"</button>
+      <button on.click={session.start_over()}>"Start over"</button>
     </footer>
   </section>
 }
 
 view WatchButton() {
   <button on.click={session.start(by: :old_hand)}>"Watch the old hand"</button>
+}
+
+view PractiseButton() {
+  <button on.click={session.offer_practice()}>"Practise"</button>
+}
+
+view PracticeCard(practice: Practice) {
+  <section class="notice" aria-label="Practice">
+    <h2>"A few bars, over and over"</h2>
+    <Chooser practice={practice}/>
+    <footer>
+      <button class="primary" autofocus on.click={session.start_over()}>"Start practising"</button>
+      <button on.click={session.stop()}>"Stop practising"</button>
+    </footer>
+  </section>
 }
 
 view Lesson() {
@@ -104,6 +130,7 @@ view Result(ending: Ending) {
         <button class="primary" autofocus on.click={session.start()}>"Play it again"</button>
         <WatchButton/>
       }
+      <PractiseButton/>
     </footer>
   </section>
 }

@@ -13,6 +13,9 @@ pub fn hold_key(event: KeyEvent) {
 pub fn key_down(event: KeyEvent) {
   if is_shortcut(event) { return }
   if is_bellows_key(event) {
+    // A list of bars needs these keys itself, and once it's open their release isn't reported.
+    if event.in_text_field { return }
+
     // A key that's still held when the tune stops mustn't press whichever button comes up next.
     if session.phase is :playing | :ending or event.repeat { event.prevent_default() }
     hold_key(event)

@@ -32,20 +32,20 @@ pub const best_strokes =
 pub fn wait_steps(steps: Int) { wait(270ms * steps) }
 
 // Presses a button that starts the count-in, and waits for the first note.
-pub fn count_in(tab: BrowserTab, button: Str = "Play") {
+pub fn count_in(tab: BrowserTab, button: Str = "Play", step: Duration = 270ms) {
   tab.click(button)
   catch_up(tab)
-  wait(270ms * 6 + 1ms)
+  wait(step * 6 + 1ms)
 }
 
 // Plays a step for each arrow, where "v" is a push and "^" is a pull, and then lets go.
-pub fn play(tab: BrowserTab, arrows: Str) {
+pub fn play(tab: BrowserTab, arrows: Str, step: Duration = 270ms) {
   var is_held = false
   for arrow in arrows.bytes {
     if arrow == 'v' and not is_held { tab.key_down("space") }
     if arrow == '^' and is_held { tab.key_up("space") }
     is_held = arrow == 'v'
-    wait_steps(1)
+    wait(step)
   }
 
   if is_held { tab.key_up("space") } else { catch_up(tab) }
@@ -62,3 +62,18 @@ pub fn numbers(tab: BrowserTab, selector: Str, attribute: Str) -> List<Int> {
   words = text.replace("(", " ").replace(")", " ").split(' ').list()
   words.filter_map(word => word.to_float()?.round().to_int())
 }
+
+// Opens the choice of bars, unless it's open, and fills it in.
+pub fn choose_bars(tab: BrowserTab, first: Int, last: Int, speed: Str = "100%") {
+  if tab.is_visible("Practise") { tab.click("Practise") }
+  tab.type("First bar", "{first}")
+  tab.type("Last bar", "{last}")
+  tab.type("Speed", speed)
+}
+
+pub fn choice(tab: BrowserTab) -> Text {
+  "{tab.value("First bar")} to {tab.value("Last bar")}, {tab.value("Speed")}"
+}
+
+// The flood, the dancers, the pints and the right notes.
+pub fn gauges(tab: BrowserTab) -> List<Text> { tab.texts(css(".gauges dd")) }

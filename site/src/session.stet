@@ -6,8 +6,11 @@ import ./bellows { ticks_per_step }
 import ./chart { Direction }
 import ./dance { Dance }
 import ./gig { Gig, Number, house_number, last_number }
+import ./passage { Bars, Passage }
+import ./practice { Practice, Speed }
 import ./saved
 import ./speaker { Speaker }
+import ./suggestion
 
 // If the page freezes for longer than this, the tune waits for it.
 const longest_frame_ms = 250.0
@@ -24,6 +27,10 @@ pub var current = gig_in_address()
 pub var performance = @current.begin()
 pub var phase = Phase.ready
 pub var player = Player.you
+
+// This is set from Practise until Stop practising. The bars are first chosen in the phase that
+// Practise was pressed in, so a dance that's over keeps its drawing until a lap starts.
+pub var practice: Practice? = none
 
 // The ticks that are left before the tune starts, or goes on after a pause.
 pub var count_in = full_count_in()
@@ -72,8 +79,8 @@ fn load(dance: Dance, number: Number) {
 
 pub fn stop() {
   pause()
-  @performance = @current.begin()
-  @count_in = full_count_in()
+  @practice = none
+  rewind()
   @player = :you
   @phase = :ready
 }
@@ -82,6 +89,27 @@ pub fn start(by: Player = :you) {
   stop()
   @player = by
   resume()
+}
+
+// Starts the dance, or the lap, from its top.
+pub fn start_over() {
+  rewind()
+  resume()
+}
+
+fn rewind() {
+  @performance = @practice?.passage.opening else @current.begin()
+  @count_in = full_count_in()
+}
+
+pub fn offer_practice() {
+  bars = if @phase == :over { suggestion.after(@current, @performance) } else { suggestion.first_bars }
+  choose_practice(bars, :three_quarters)
+}
+
+pub fn choose_practice(bars: Bars, speed: Speed) {
+  @practice = Practice(Passage(@current, bars), speed)
+  if @phase != :over { rewind() }
 }
 
 pub fn pause() {
@@ -136,7 +164,9 @@ task pause_when_away {
 }
 
 fn catch_up(now: F64) {
-  tick_ms = F64(@current.dance.tick_micros) / 1000.0
+  // The speed comes in nowhere else, so it can change nothing but time.
+  percent = @practice?.speed.percent else 100
+  tick_ms = F64(@current.dance.tick_micros * 100 / percent) / 1000.0
   var time = max(@ticked_at else now, now - longest_frame_ms)
   while @phase == :playing and time + tick_ms <= now {
     time += tick_ms
@@ -155,7 +185,9 @@ fn tick(time: F64) {
 
   @performance.play(@direction)
   band.follow(@current, @performance, time)
-  if @performance.ending() is some(ending) {
+  if @practice is some(practice) {
+    if practice.passage.is_played(@performance) { end_lap(time) }
+  } else if @performance.ending() is some(ending) {
     band.finish(ending, time)
     if @player == :you {
       saved.note_stars(@current.dance, @current.stars(@performance).size)
@@ -163,4 +195,10 @@ fn tick(time: F64) {
 
     @phase = :ending
   }
+}
+
+fn end_lap(time: F64) {
+  band.hush(time)
+  if edit @practice is some(practice) { practice.end_lap() }
+  rewind()
 }

@@ -1,0 +1,101 @@
+import test_tabs { BrowserTab, css, wait }
+
+import ./driving {
+  Earpiece, best_strokes, catch_up, choose_bars, count_in, gauges, is_pushing, open_waltz, play,
+  wait_steps,
+}
+import ./speaker { Speaker }
+
+with test_tabs, Speaker = Earpiece {}
+
+const bars_5_to_8 = "vvvvvv^^^^^^^^^^vvvvvvvv"
+
+fn start_practising(
+  first: Int,
+  last: Int,
+  speed: Str = "100%",
+  step: Duration = 270ms,
+) -> BrowserTab {
+  tab = open_waltz()
+  choose_bars(tab, first, last, speed: speed)
+  count_in(tab, "Start practising", step: step)
+  tab
+}
+
+test "laps follow one another, each from the same start" {
+  tab = start_practising(5, 8)
+  for _ in 0..2 {
+    expect gauges(tab) == ["59%", "8 of 8", "0", "0 of 0"]
+    play(tab, bars_5_to_8.first_bytes(6))
+    expect gauges(tab)[1..] == ["8 of 8", "36", "4 of 4"]
+    play(tab, bars_5_to_8[6..])
+    expect tab.texts(css(".count-in")) == ["3"]
+    wait_steps(6)
+  }
+}
+
+test "a slower speed stretches the count-in and the notes, and keeps the pitches" {
+  (speed, step) = each(("100%", 270ms), ("75%", 360ms), ("50%", 540ms))
+  tab = start_practising(5, 8, speed: speed, step: step)
+  play(tab, bars_5_to_8, step: step)
+  wait(200ms)
+  onsets = Speaker.press.calls.filter(it => it.args.hand == :right and not it.args.reeds.is_empty())
+  expect onsets.flat_map(it => it.args.reeds)
+    == [74, 71, 74, 76, 76, 73, 73, 71, 73, 69, 71, 66, 69]
+
+  // In steps from the first count. The last count is the next lap's first.
+  counts = Speaker.make.calls.filter(it => it.args.effect == :count).map(it => it.args.time)
+  expect counts.map(time => (time - counts[0]).round())
+    == [0, 2, 4, 30].map(steps => F64(steps * step.ms()))
+  expect onsets.map(it => (it.args.time - counts[0]).round())
+    == [6, 8, 9, 10, 12, 15, 16, 18, 20, 22, 23, 24, 28].map(steps => F64(steps * step.ms()))
+}
+
+test "what's held stays held between laps, and nothing sounds in the count-in" {
+  tab = start_practising(5, 5)
+  tab.key_down("space")
+  wait_steps(8)
+  expect is_pushing(tab) and tab.count(css(".count-in")) == 1
+  expect Speaker.press.calls.last()?.args.reeds == []
+  expect Speaker.pour.calls.last()?.args.gush == 0.0
+  wait_steps(9)
+  expect is_pushing(tab) and gauges(tab)[3] == "3 of 3"
+}
+
+test "a lap can't be lost, and ends with no applause or wave" {
+  set_time_limit(3m)
+  tab = start_practising(1, 32)
+  wait_steps(24)
+  expect gauges(tab)[1] == "0 of 8"
+  wait_steps(167)
+  expect gauges(tab) == ["100%", "0 of 8", "8", "4 of 95"]
+  wait_steps(2)
+  expect gauges(tab) == ["50%", "8 of 8", "0", "0 of 0"]
+  expect Speaker.make.calls.all(call => call.args.effect is :count | :stomp)
+}
+
+test "a flawless lap of the whole tune earns no stars" {
+  set_time_limit(3m)
+  tab = start_practising(1, 32)
+  play(tab, best_strokes)
+  expect Speaker.make.calls.all(call => call.args.effect is :count | :stomp)
+  tab.click("Stop practising")
+  expect tab.count(css("[aria-label='0 of 3 stars']")) == 5
+  tab.reload()
+  expect tab.count(css("[aria-label='0 of 3 stars']")) == 5
+}
+
+test "stopping, another dance and another tune each end practice" {
+  tab = open_waltz()
+  choose_bars(tab, 5, 8, speed: "50%")
+  way_out = each("Stop practising", "Jig", "New tune")
+  if way_out != "New tune" {
+    count_in(tab, "Start practising", step: 540ms)
+    play(tab, "vv", step: 540ms)
+  }
+
+  tab.click(css("button", showing: way_out))
+  expect tab.is_visible("Play") and gauges(tab) == ["50%", "8 of 8", "0", "0 of 0"]
+  tab.click("Play")
+  expect not tab.is_visible("Stop practising")
+}
