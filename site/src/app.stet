@@ -9,6 +9,7 @@ import ./cards { Card }
 import ./controls { Surface }
 import ./fingers { Fingers }
 import ./gauges { Gauges }
+import ./laps { LastLap }
 import ./legend { Legend }
 import ./masthead { Masthead }
 import ./review { Review }
@@ -32,7 +33,7 @@ view Page() {
   >
     <Masthead/>
     <tabs.Panel id="dances" class="dance">
-      <Surface class="stage"><Scene/></Surface>
+      <Surface class="stage"><Scene/><LastLap/></Surface>
       <Card/>
       <Surface class="strip"><Gauges><Actions/></Gauges></Surface>
       <Surface class="score">

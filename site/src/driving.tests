@@ -77,3 +77,5 @@ pub fn choice(tab: BrowserTab) -> Text {
 
 // The flood, the dancers, the pints and the right notes.
 pub fn gauges(tab: BrowserTab) -> List<Text> { tab.texts(css(".gauges dd")) }
+
+pub fn last_lap(tab: BrowserTab) -> Text { tab.texts(css(".last-lap span")).join(" ") }

@@ -12,9 +12,7 @@ pub view Gauges(children: view()) {
   <section class="gauges" aria-label="How it’s going">
     <hgroup>
       <h2>{session.current.title}</h2>
-      <p>
-        "{session.current.dance.title} no. {session.current.number}, in {session.current.mode.title}"
-      </p>
+      <p>{subtitle()}</p>
     </hgroup>
     <dl>
       <Gauge name="Flood" reading="{@flood_percent}%" is_urgent={@flood_percent >= 80}/>
@@ -29,6 +27,14 @@ pub view Gauges(children: view()) {
     <div class="actions" on.pointerdown={event.stop_propagation()}>children()</div>
     <div class="progress" style.width="{@progress}%"></div>
   </section>
+}
+
+fn subtitle() -> Text {
+  if session.practice is some(practice) and session.phase is :playing | :paused {
+    return "Lap {practice.lap}, {practice.passage.bars.in_words()} at {practice.speed.percent}%"
+  }
+
+  "{session.current.dance.title} no. {session.current.number}, in {session.current.mode.title}"
 }
 
 view Gauge(name: Str, reading: Str, is_urgent: Bool = false) {

@@ -5,6 +5,10 @@ import ./performance { Performance }
 // Bars count from 1, and both ends are played.
 pub data Bars { first: Int, last: Int } where 1 <= first <= last
 
+pub fn Bars.in_words(self) -> Text {
+  if @first == @last { "bar {@first}" } else { "bars {@first} to {@last}" }
+}
+
 pub type Passage {
   pub readonly bars: Bars,
   // How every lap starts.

@@ -1,5 +1,7 @@
 // A passage that's being played lap after lap.
+import ./bellows { pints }
 import ./passage { Passage }
+import ./performance { Performance }
 
 pub table Speed  | percent: Int {
   full           | 100
@@ -7,12 +9,25 @@ pub table Speed  | percent: Int {
   half           | 50
 }
 
+pub data Score { lap: Int, right_notes: Int, notes: Int, pints: Int, old_hands_pints: Int }
+
 pub type Practice {
   pub readonly passage: Passage,
   pub readonly speed: Speed,
   pub readonly lap: Int = 1,
+  pub readonly last_lap: Score? = none,
 }
 
 pub fn Practice.new(passage: Passage, speed: Speed) -> Practice { Practice { passage, speed } }
 
-pub fn Practice.end_lap(edit self) { @lap += 1 }
+pub fn Practice.end_lap(edit self, played: Performance) {
+  @last_lap = Score {
+    lap: @lap,
+    right_notes: played.right_notes(),
+    notes: @passage.model.verdicts.size,
+    pints: pints(played.pumped),
+    old_hands_pints: pints(@passage.model.pumped),
+  }
+
+  @lap += 1
+}

@@ -1,8 +1,8 @@
 import test_tabs { BrowserTab, css, wait }
 
 import ./driving {
-  Earpiece, best_strokes, catch_up, choose_bars, count_in, gauges, is_pushing, open_waltz, play,
-  wait_steps,
+  Earpiece, best_strokes, catch_up, choose_bars, count_in, gauges, is_pushing, last_lap, open_waltz,
+  play, wait_steps,
 }
 import ./speaker { Speaker }
 
@@ -24,21 +24,25 @@ fn start_practising(
 
 test "laps follow one another, each from the same start" {
   tab = start_practising(5, 8)
-  for _ in 0..2 {
+  expect last_lap(tab) == ""
+  for lap in 1..=2 {
+    expect tab.texts(css(".gauges p")) == ["Lap {lap}, bars 5 to 8 at 100%"]
     expect gauges(tab) == ["59%", "8 of 8", "0", "0 of 0"]
     play(tab, bars_5_to_8.first_bytes(6))
     expect gauges(tab)[1..] == ["8 of 8", "36", "4 of 4"]
     play(tab, bars_5_to_8[6..])
     expect tab.texts(css(".count-in")) == ["3"]
+    expect last_lap(tab) == "Lap {lap}: 13 of 13 notes 73 pints, old hand 73"
     wait_steps(6)
   }
 }
 
-test "a slower speed stretches the count-in and the notes, and keeps the pitches" {
+test "a slower speed stretches the count-in and the notes, and keeps the pitches and figures" {
   (speed, step) = each(("100%", 270ms), ("75%", 360ms), ("50%", 540ms))
   tab = start_practising(5, 8, speed: speed, step: step)
   play(tab, bars_5_to_8, step: step)
   wait(200ms)
+  expect last_lap(tab) == "Lap 1: 13 of 13 notes 73 pints, old hand 73"
   onsets = Speaker.press.calls.filter(it => it.args.hand == :right and not it.args.reeds.is_empty())
   expect onsets.flat_map(it => it.args.reeds)
     == [74, 71, 74, 76, 76, 73, 73, 71, 73, 69, 71, 66, 69]
@@ -62,6 +66,21 @@ test "what's held stays held between laps, and nothing sounds in the count-in" {
   expect is_pushing(tab) and gauges(tab)[3] == "3 of 3"
 }
 
+test "a lap's figures stay until the next lap ends, which counts from nothing" {
+  tab = start_practising(5, 5)
+  play(tab, "vvvvvvvv")
+  wait_steps(4)
+  play(tab, "^^^^^")
+  expect gauges(tab)[1] == "6 of 8"
+  expect last_lap(tab) == "Lap 1: 4 of 4 notes 36 pints, old hand 36"
+
+  play(tab, "^")
+  expect last_lap(tab) == "Lap 2: 2 of 4 notes 4 pints, old hand 36"
+  expect tab.texts(css(".gauges p")) == ["Lap 3, bar 5 at 100%"] and gauges(tab)[1] == "8 of 8"
+  tab.click("Stop practising")
+  expect last_lap(tab) == ""
+}
+
 test "a lap can't be lost, and ends with no applause or wave" {
   set_time_limit(3m)
   tab = start_practising(1, 32)
@@ -70,6 +89,7 @@ test "a lap can't be lost, and ends with no applause or wave" {
   wait_steps(167)
   expect gauges(tab) == ["100%", "0 of 8", "8", "4 of 95"]
   wait_steps(2)
+  expect last_lap(tab) == "Lap 1: 4 of 96 notes 8 pints, old hand 394"
   expect gauges(tab) == ["50%", "8 of 8", "0", "0 of 0"]
   expect Speaker.make.calls.all(call => call.args.effect is :count | :stomp)
 }
@@ -78,6 +98,7 @@ test "a flawless lap of the whole tune earns no stars" {
   set_time_limit(3m)
   tab = start_practising(1, 32)
   play(tab, best_strokes)
+  expect last_lap(tab) == "Lap 1: 96 of 96 notes 394 pints, old hand 394"
   expect Speaker.make.calls.all(call => call.args.effect is :count | :stomp)
   tab.click("Stop practising")
   expect tab.count(css("[aria-label='0 of 3 stars']")) == 5

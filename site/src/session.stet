@@ -199,6 +199,6 @@ fn tick(time: F64) {
 
 fn end_lap(time: F64) {
   band.hush(time)
-  if edit @practice is some(practice) { practice.end_lap() }
+  if edit @practice is some(practice) { practice.end_lap(@performance) }
   rewind()
 }

@@ -1,0 +1,17 @@
+// How the latest lap went. It lies over the picture, so that the roll keeps its place and its size.
+import ./practice { Score }
+import ./session
+
+pub view LastLap() {
+  <div class="last-lap" role="status">
+    if session.practice?.last_lap is some(score) { <Figures score={score}/> }
+  </div>
+}
+
+view Figures(score: Score) {
+  <p>
+    <span><b>"Lap {score.lap}: "</b> "{score.right_notes} of {score.notes} notes"</span>
+    " "
+    <span>"{score.pints.with_noun("pint", "pints")}, old hand {score.old_hands_pints}"</span>
+  </p>
+}
