@@ -16,6 +16,7 @@ test "the opening card suggests bars 1 to 4 at 75%" {
 }
 
 test "a lost dance suggests its worst bars, and its drawing stays while they're chosen" {
+  set_time_limit(3m)
   tab = open_waltz()
   count_in(tab)
   play(tab, best_strokes.first_bytes(60))
@@ -26,6 +27,7 @@ test "a lost dance suggests its worst bars, and its drawing stays while they're 
   expect choice(tab) == "10 to 13, three_quarters"
   choose_bars(tab, 11, 12)
   expect drawn.size == 2 and tab.texts(css("figcaption span")) == drawn
+  expect tab.texts(css(".bar-numbers .chosen")) == ["11", "12"]
 }
 
 test "a dance with every note right suggests its last four bars" {

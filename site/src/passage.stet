@@ -5,6 +5,8 @@ import ./performance { Performance }
 // Bars count from 1, and both ends are played.
 pub data Bars { first: Int, last: Int } where 1 <= first <= last
 
+pub fn Bars.has(self, bar: Int) -> Bool { @first <= bar <= @last }
+
 pub fn Bars.in_words(self) -> Text {
   if @first == @last { "bar {@first}" } else { "bars {@first} to {@last}" }
 }

@@ -14,6 +14,7 @@ path { stroke-linecap: round; vector-effect: non-scaling-stroke; }
 
 .bar-numbers { display: flex; margin: 0; padding: 0; list-style: none; color: var(--faint); font-size: 0.72rem; line-height: 1rem; }
 .bar-numbers li { flex: 1; container-type: inline-size; margin: 0; white-space: nowrap; }
+.bar-numbers .chosen { box-shadow: inset 0 2px var(--gold); color: var(--gold); }
 
 /* Where the bars are too narrow for their numbers, every second or fourth has one. */
 @container (width < 1.15rem) {

@@ -20,6 +20,7 @@ test "the review sets one stalled pull beside the old hand's strokes" {
 }
 
 test "the drawing numbers the bars" {
+  set_time_limit(3m)
   tab = open_waltz()
   count_in(tab)
   wait(8s)

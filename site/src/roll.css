@@ -8,6 +8,7 @@
 .playhead { stroke: var(--cream); stroke-opacity: 0.7; stroke-width: 2; stroke-linecap: round; }
 
 .count-in { fill: var(--gold); font: 700 76px var(--font-heading); text-anchor: middle; }
+.under-way { fill: var(--tint); font: 700 23px var(--font-sans); text-anchor: middle; paint-order: stroke; stroke: var(--panel); stroke-width: 8; }
 
 .push { --tint: var(--push); }
 .pull { --tint: var(--pull); }
@@ -22,6 +23,7 @@
 .note text { fill: var(--night); font: 700 14px var(--font-sans); text-anchor: middle; }
 .note.either .head { fill: var(--panel); stroke: var(--cream); stroke-width: 1.5; }
 .note.either text { fill: var(--cream); }
+.note.left-out { opacity: 0.15; }
 .note.right { opacity: 0.4; }
 .note:is(.wrong, .silent) { --tint: var(--alarm); }
 .note:is(.wrong, .silent) .head { fill: var(--alarm); stroke: none; }

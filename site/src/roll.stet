@@ -39,6 +39,7 @@ pub view Roll() {
   live first_step = session.playhead.floor_div(ticks_per_step) - steps_behind
   live last_step = @first_step + steps_behind + steps_ahead
   live bar = session.current.dance.bar
+  live notes_before = session.practice?.passage.notes_before else 0
 
   <svg
     class="roll"
@@ -57,7 +58,11 @@ pub view Roll() {
     >
       for i, note in session.current.notes key i {
         if note.start + note.length < @first_step or note.start > @last_step { continue }
-        <NoteColumn note={note} verdict={session.performance.verdicts.get(i)}/>
+        <NoteColumn
+          note={note}
+          verdict={session.performance.verdicts.get(i - @notes_before)}
+          is_left_out={not session.includes_bar(note.start / @bar + 1)}
+        />
       }
       for step in max(0, @first_step)..=min(@last_step, session.performance.tune.steps.size) {
         if step % @bar != 0 { continue }
@@ -88,6 +93,20 @@ view CountIn() {
   <text class="count-in" x={playhead_x / 2} y={lane_top + lane_height / 2 + 26}>
     "{@beats_left}"
   </text>
+  if session.practice is not none { <StrokeUnderWay/> }
+}
+
+// A lap may begin in the middle of a stroke, which goes on only if the player keeps to it.
+view StrokeUnderWay() {
+  live direction = session.performance.strokes.last()?.direction
+
+  <text class="under-way {@direction?.name else "either"}" x={playhead_x / 2} y={lane_top - 12}>
+    match @direction {
+      some(:push) => "▼ Pushing"
+      some(:pull) => "▲ Pulling"
+      none => "At rest"
+    }
+  </text>
 }
 
 // The stripes behind a note slope the way that the bellows have to go.
@@ -104,13 +123,14 @@ view Grain() {
   </defs>
 }
 
-view NoteColumn(note: Note, verdict: Verdict?) {
+view NoteColumn(note: Note, verdict: Verdict?, is_left_out: Bool) {
   live need = need_of(note.pitch)
   live width = note.length * step_width
   live head_y = 80 - Int(note.pitch) * 4
 
   <g
     class="note {@need} {verdict?.name else "coming"}"
+    class.left-out={is_left_out}
     transform="translate({note.start * step_width})"
   >
     if @need != "either" {
@@ -127,7 +147,9 @@ view NoteColumn(note: Note, verdict: Verdict?) {
 }
 
 view Chalk() {
-  <polyline class="chalk" points={track.turns(session.current.model).map(place).join(" ")}/>
+  live route = session.practice?.passage.model else session.current.model
+
+  <polyline class="chalk" points={track.turns(@route).map(place).join(" ")}/>
 }
 
 view StrokeLine(stroke: Stroke) {

@@ -1,6 +1,6 @@
-import test_tabs { css }
+import test_tabs { css, wait }
 
-import ./driving { Earpiece, count_in, numbers, open_waltz, play }
+import ./driving { Earpiece, choose_bars, count_in, numbers, open_waltz, play }
 import ./speaker { Speaker }
 
 with test_tabs, Speaker = Earpiece {}
@@ -58,4 +58,38 @@ test "a wrong note is marked, and so are those that had no air" {
   play(tab, "^".repeat(12))
   expect tab.is_visible("Out of air! Hold")
   expect tab.texts(css(".note.silent")) == ["G", "E"]
+}
+
+test "in practice, the notes outside the passage fade, and verdicts land on its own" {
+  tab = open_waltz()
+  choose_bars(tab, 5, 5)
+  expect tab.texts(css(".note:not(.left-out)")) == ["D", "B", "D", "E"]
+  count_in(tab, "Start practising")
+  play(tab, "vvv^")
+  expect tab.texts(css(".note.right")) == ["D", "B"] and tab.texts(css(".note.wrong")) == ["D"]
+  expect numbers(tab, ".note.wrong", "transform") == [27 * 32]
+}
+
+// The old hand turns just as bar 6 starts, but it's still the push that can be carried on.
+test "a lap's count-in shows the stroke that's under way, whatever is held" {
+  (bar, words) = each((1, "At rest"), (2, "▲ Pulling"), (5, "▼ Pushing"), (6, "▼ Pushing"))
+  tab = open_waltz()
+  choose_bars(tab, bar, bar)
+  tab.click("Start practising")
+  expect tab.texts(css(".under-way")) == [words]
+  tab.key_down("space")
+  expect tab.texts(css(".under-way")) == [words]
+  wait(2s)
+  expect tab.count(css(".under-way")) == 0
+}
+
+test "the stroke that a lap carries on is drawn as already lifting, but its pints start afresh" {
+  tab = open_waltz()
+  tab.click("Chalk marks")
+  choose_bars(tab, 5, 5)
+  expect numbers(tab, ".chalk", "points") == [18 * 32, 116, 30 * 32, 260]
+  count_in(tab, "Start practising")
+  play(tab, "vv")
+  expect numbers(tab, ".leg.lifting", "d") == [21 * 32, 152, 26 * 32, 212]
+  expect tab.texts(css(".bead text")) == ["+8"]
 }

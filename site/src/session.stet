@@ -65,6 +65,8 @@ fn gig_in_address() -> Gig {
 
 fn full_count_in() -> Int { @current.dance.count_in_steps() * ticks_per_step }
 
+pub fn includes_bar(bar: Int) -> Bool { @practice?.passage.bars.has(bar) else true }
+
 pub fn choose(dance: Dance) {
   if dance != @current.dance { load(dance, house_number(dance)) }
 }
