@@ -13,7 +13,9 @@ pub view Actions() {
   } else if session.player == :old_hand {
     <button on.click={session.stop()}><Icon name={icons.square}/>"Stop watching"</button>
   } else {
-    if session.practice is not none {
+    if session.practice is not none and session.phase == :paused {
+      <ChalkButton/>
+    } else if session.practice is not none {
       <button on.click={session.stop()}>
         <Icon name={icons.square}/>
         <span class="wordy">"Stop practising"</span>
@@ -25,7 +27,7 @@ pub view Actions() {
   }
 }
 
-view TuneButtons() {
+view ChalkButton() {
   <button
     aria-pressed={saved.shows_chalk}
     data-tip="Draw the old hand’s route for you to follow"
@@ -34,6 +36,10 @@ view TuneButtons() {
     <Icon name={icons.route}/>
     <span class="wordy">"Chalk marks"</span>
   </button>
+}
+
+view TuneButtons() {
+  <ChalkButton/>
   <button on.click={session.choose_new_tune()}>
     <Icon name={icons.dices}/>
     <span class="wordy">"New tune"</span>

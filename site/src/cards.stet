@@ -9,7 +9,7 @@ import ./practice { Practice }
 import ./session
 
 pub view Card() {
-  if session.practice is some(practice) and session.phase is :ready | :over {
+  if session.practice is some(practice) and session.phase is :ready | :paused | :over {
     <PracticeCard practice={practice}/>
   } else {
     <DanceCard/>
@@ -56,11 +56,13 @@ view Paused() {
   <section class="notice">
     <h2>"Taking a breather"</h2>
     <p>"Even the sea is waiting. You’ll be counted back in."</p>
-    <footer>
-      <button class="primary" autofocus on.click={session.resume()}>"Carry on"</button>
-      <button on.click={session.start_over()}>"Start over"</button>
-    </footer>
+    <footer><PauseButtons/></footer>
   </section>
+}
+
+view PauseButtons() {
+  <button class="primary" autofocus on.click={session.resume()}>"Carry on"</button>
+  <button on.click={session.start_over()}>"Start over"</button>
 }
 
 view WatchButton() {
@@ -72,11 +74,17 @@ view PractiseButton() {
 }
 
 view PracticeCard(practice: Practice) {
+  live is_paused = session.phase == :paused
+
   <section class="notice" aria-label="Practice">
-    <h2>"A few bars, over and over"</h2>
+    <h2>if @is_paused { "Taking a breather in lap {practice.lap}" } else { "A few bars, over and over" }</h2>
     <Chooser practice={practice}/>
     <footer>
-      <button class="primary" autofocus on.click={session.start_over()}>"Start practising"</button>
+      if @is_paused {
+        <PauseButtons/>
+      } else {
+        <button class="primary" autofocus on.click={session.start_over()}>"Start practising"</button>
+      }
       <button on.click={session.stop()}>"Stop practising"</button>
     </footer>
   </section>

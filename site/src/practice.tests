@@ -1,8 +1,8 @@
 import test_tabs { BrowserTab, css, wait }
 
 import ./driving {
-  Earpiece, best_strokes, catch_up, choose_bars, count_in, gauges, is_pushing, last_lap, open_waltz,
-  play, wait_steps,
+  Earpiece, best_strokes, catch_up, choose_bars, count_in, gauges, is_pushing, last_lap, numbers,
+  open_waltz, play, wait_steps,
 }
 import ./speaker { Speaker }
 
@@ -119,4 +119,84 @@ test "stopping, another dance and another tune each end practice" {
   expect tab.is_visible("Play") and gauges(tab) == ["50%", "8 of 8", "0", "0 of 0"]
   tab.click("Play")
   expect not tab.is_visible("Stop practising")
+}
+
+// Pauses two steps into bar 6.
+fn pause_at_half_speed() -> BrowserTab {
+  tab = start_practising(5, 8, speed: "50%", step: 540ms)
+  play(tab, bars_5_to_8.first_bytes(8), step: 540ms)
+  tab.press("escape")
+  tab
+}
+
+test "a pause counts back in at the practice speed, and the lap goes on from the same place" {
+  tab = pause_at_half_speed()
+  wait(5s)
+  expect numbers(tab, ".bead", "transform") == [32 * 32, 236]
+  count_in(tab, "Carry on", step: 540ms)
+  expect numbers(tab, ".bead", "transform") == [32 * 32, 236]
+  play(tab, bars_5_to_8[8..], step: 540ms)
+  expect last_lap(tab) == "Lap 1: 13 of 13 notes 73 pints, old hand 73"
+}
+
+test "Start over restarts the same lap, and keeps the last one's figures" {
+  tab = start_practising(5, 5)
+  play(tab, "vvvvvv" + "^^^^^^" + "^^")
+  tab.click("Pause")
+  count_in(tab, "Start over")
+  expect gauges(tab) == ["59%", "8 of 8", "0", "0 of 0"]
+  expect last_lap(tab).starts_with("Lap 1:")
+  play(tab, "vvvvvv")
+  expect last_lap(tab) == "Lap 2: 4 of 4 notes 36 pints, old hand 36"
+}
+
+test "after a slow, paused and restarted practice, Play is the whole tune at full speed" {
+  set_time_limit(3m)
+  tab = pause_at_half_speed()
+  count_in(tab, "Start over", step: 540ms)
+  expect gauges(tab) == ["59%", "8 of 8", "0", "0 of 0"]
+  expect numbers(tab, ".bead", "transform") == [24 * 32, 188]
+  tab.click("Stop practising")
+
+  count_in(tab)
+  expect tab.count(css(".count-in")) == 0 and gauges(tab) == ["50%", "8 of 8", "0", "0 of 0"]
+  play(tab, best_strokes)
+  wait(2s)
+  expect tab.texts(css(".earned b"))
+    == ["Played to the end", "96 of 96 notes right", "394 pints pumped"]
+  expect tab.count(css("[aria-label='3 of 3 stars']")) == 1
+}
+
+test "changing the bars or the speed in a pause begins again at lap 1" {
+  (field, value, step, subtitle) = each(
+    ("First bar", "4", 270ms, "Lap 1, bars 4 to 5 at 100%"),
+    ("Last bar", "6", 270ms, "Lap 1, bars 5 to 6 at 100%"),
+    ("Speed", "50%", 540ms, "Lap 1, bar 5 at 50%"),
+  )
+  tab = start_practising(5, 5)
+  play(tab, "vvvvvv" + "^^^^^^" + "vvv")
+  tab.press("escape")
+  expect tab.is_visible("Taking a breather in lap 2")
+  tab.focus(field)
+  tab.type(field, value)
+  expect tab.is_focused(field) and last_lap(tab) == ""
+  count_in(tab, "Carry on", step: step)
+  expect tab.texts(css(".gauges p")) == [subtitle] and tab.count(css(".count-in")) == 0
+  expect gauges(tab)[1..] == ["8 of 8", "0", "0 of 0"]
+}
+
+test "the chalk marks can be switched in a pause, which leaves the lap as it was" {
+  tab = pause_at_half_speed()
+  before = gauges(tab)
+  tab.click("Chalk marks")
+  tab.click("Carry on")
+  expect tab.count(css(".chalk")) == 1 and gauges(tab) == before
+}
+
+test "Escape carries on even from a field, and the keys then work the bellows" {
+  tab = pause_at_half_speed()
+  tab.focus("Speed")
+  tab.press("escape")
+  tab.key_down("down")
+  expect tab.count(css(".is-playing")) == 1 and is_pushing(tab)
 }
