@@ -11,7 +11,7 @@ pub view Actions() {
   if session.phase is :ready | :over {
     <TuneButtons/>
   } else if session.player == :old_hand {
-    <button on.click={session.stop()}><Icon name={icons.square}/>"Stop watching"</button>
+    <button on.click={session.stop_watching()}><Icon name={icons.square}/>"Stop watching"</button>
   } else {
     if session.practice is not none and session.phase == :paused {
       <ChalkButton/>

@@ -9,7 +9,7 @@ import ./practice { Practice }
 import ./session
 
 pub view Card() {
-  if session.practice is some(practice) and session.phase is :ready | :paused | :over {
+  if session.practice is some(practice) and session.player == :you and session.phase != :playing {
     <PracticeCard practice={practice}/>
   } else {
     <DanceCard/>
@@ -85,6 +85,7 @@ view PracticeCard(practice: Practice) {
       } else {
         <button class="primary" autofocus on.click={session.start_over()}>"Start practising"</button>
       }
+      <button on.click={session.watch_lap()}>"Watch the old hand"</button>
       <button on.click={session.stop()}>"Stop practising"</button>
     </footer>
   </section>

@@ -31,7 +31,8 @@ pub view Gauges(children: view()) {
 
 fn subtitle() -> Text {
   if session.practice is some(practice) and session.phase is :playing | :paused {
-    return "Lap {practice.lap}, {practice.passage.bars.in_words()} at {practice.speed.percent}%"
+    whose = if session.player == :you { "Lap {practice.lap}" } else { "The old hand" }
+    return "{whose}, {practice.passage.bars.in_words()} at {practice.speed.percent}%"
   }
 
   "{session.current.dance.title} no. {session.current.number}, in {session.current.mode.title}"

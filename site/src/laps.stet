@@ -10,8 +10,14 @@ pub view LastLap() {
 
 view Figures(score: Score) {
   <p>
-    <span><b>"Lap {score.lap}: "</b> "{score.right_notes} of {score.notes} notes"</span>
+    <span>
+      <b>if score.lap is some(lap) { "Lap {lap}: " } else { "Old hand: " }</b>
+      "{score.right_notes} of {score.notes} notes"
+    </span>
     " "
-    <span>"{score.pints.with_noun("pint", "pints")}, old hand {score.old_hands_pints}"</span>
+    <span>
+      {score.pints.with_noun("pint", "pints")}
+      if score.lap is not none { ", old hand {score.old_hands_pints}" }
+    </span>
   </p>
 }

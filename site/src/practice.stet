@@ -9,7 +9,8 @@ pub table Speed  | percent: Int {
   half           | 50
 }
 
-pub data Score { lap: Int, right_notes: Int, notes: Int, pints: Int, old_hands_pints: Int }
+// The old hand's lap has no number.
+pub data Score { lap: Int?, right_notes: Int, notes: Int, pints: Int, old_hands_pints: Int }
 
 pub type Practice {
   pub readonly passage: Passage,
@@ -20,14 +21,14 @@ pub type Practice {
 
 pub fn Practice.new(passage: Passage, speed: Speed) -> Practice { Practice { passage, speed } }
 
-pub fn Practice.end_lap(edit self, played: Performance) {
+pub fn Practice.end_lap(edit self, played: Performance, is_own: Bool) {
   @last_lap = Score {
-    lap: @lap,
+    lap: if is_own { @lap } else { none },
     right_notes: played.right_notes(),
     notes: @passage.model.verdicts.size,
     pints: pints(played.pumped),
     old_hands_pints: pints(@passage.model.pumped),
   }
 
-  @lap += 1
+  if is_own { @lap += 1 }
 }

@@ -1,8 +1,8 @@
 import test_tabs { BrowserTab, css, wait }
 
 import ./driving {
-  Earpiece, best_strokes, catch_up, choose_bars, count_in, gauges, is_pushing, last_lap, numbers,
-  open_waltz, play, wait_steps,
+  Earpiece, best_strokes, catch_up, choice, choose_bars, count_in, gauges, is_pushing, last_lap,
+  numbers, open_waltz, play, wait_steps,
 }
 import ./speaker { Speaker }
 
@@ -199,4 +199,57 @@ test "Escape carries on even from a field, and the keys then work the bellows" {
   tab.press("escape")
   tab.key_down("down")
   expect tab.count(css(".is-playing")) == 1 and is_pushing(tab)
+}
+
+test "the old hand plays one lap at the chosen speed, and then the choice comes back" {
+  tab = open_waltz()
+  choose_bars(tab, 32, 32, speed: "75%")
+  count_in(tab, "Watch the old hand", step: 360ms)
+  expect tab.texts(css(".gauges p")) == ["The old hand, bar 32 at 75%"]
+  wait(2150ms)
+  catch_up(tab)
+  expect is_pushing(tab) and not tab.is_visible("First bar")
+  wait(110ms)
+  expect last_lap(tab) == "Old hand: 1 of 1 notes 36 pints"
+  expect choice(tab) == "32 to 32, three_quarters"
+  expect Speaker.make.calls.all(call => call.args.effect is :count | :stomp)
+
+  count_in(tab, "Start practising", step: 360ms)
+  play(tab, "vvvvvv", step: 360ms)
+  expect last_lap(tab) == "Lap 1: 1 of 1 notes 36 pints, old hand 36"
+}
+
+test "a paused lap is as it was left, whether the old hand finishes or is stopped" {
+  tab = pause_at_half_speed()
+  tab.click("Watch the old hand")
+  wait(5s)
+
+  // Its own Start over mustn't hand it the whole tune.
+  tab.press("escape")
+  tab.click("Start over")
+  if each(true, false) { tab.click("Stop watching") } else { wait(540ms * 31) }
+  expect choice(tab) == "5 to 8, half"
+  count_in(tab, "Carry on", step: 540ms)
+  play(tab, bars_5_to_8[8..], step: 540ms)
+  expect last_lap(tab) == "Lap 1: 13 of 13 notes 73 pints, old hand 73"
+}
+
+test "a lost dance's drawing comes back after the old hand's lap" {
+  tab = open_waltz()
+  count_in(tab)
+  wait(8s)
+  choose_bars(tab, 2, 2)
+  tab.click("Watch the old hand")
+  wait_steps(13)
+  expect choice(tab) == "2 to 2, full"
+  expect tab.texts(css("figcaption span")) == ["8 pints in 1 stroke", "394 pints in 29 strokes"]
+}
+
+test "leaving the old hand's lap for another dance leaves nothing to come back to" {
+  tab = pause_at_half_speed()
+  tab.click("Watch the old hand")
+  tab.click(css("[role=tab]", showing: "Jig"))
+  tab.click("Watch the old hand")
+  tab.click("Stop watching")
+  expect tab.is_visible("Play") and gauges(tab) == ["50%", "8 of 8", "0", "0 of 0"]
 }

@@ -7,6 +7,7 @@ import ./chart { Direction }
 import ./dance { Dance }
 import ./gig { Gig, Number, house_number, last_number }
 import ./passage { Bars, Passage }
+import ./performance { Performance }
 import ./practice { Practice, Speed }
 import ./saved
 import ./speaker { Speaker }
@@ -23,6 +24,8 @@ pub type Player = you | old_hand
 // Something that's holding the bellows in. They open again only once every grip has let go.
 pub type Grip = key(Text) | pointer(Int)
 
+data Place { phase: Phase, performance: Performance }
+
 pub var current = gig_in_address()
 pub var performance = @current.begin()
 pub var phase = Phase.ready
@@ -31,6 +34,9 @@ pub var player = Player.you
 // This is set from Practise until Stop practising. The bars are first chosen in the phase that
 // Practise was pressed in, so a dance that's over keeps its drawing until a lap starts.
 pub var practice: Practice? = none
+
+// What to go back to, while the old hand plays a lap.
+var set_aside: Place? = none
 
 // The ticks that are left before the tune starts, or goes on after a pause.
 pub var count_in = full_count_in()
@@ -82,6 +88,7 @@ fn load(dance: Dance, number: Number) {
 pub fn stop() {
   pause()
   @practice = none
+  @set_aside = none
   rewind()
   @player = :you
   @phase = :ready
@@ -112,6 +119,20 @@ pub fn offer_practice() {
 pub fn choose_practice(bars: Bars, speed: Speed) {
   @practice = Practice(Passage(@current, bars), speed)
   if @phase != :over { rewind() }
+}
+
+pub fn watch_lap() {
+  @set_aside = Place { phase: @phase, performance: @performance }
+  @player = :old_hand
+  start_over()
+}
+
+pub fn stop_watching() {
+  place = @set_aside.take() else return stop()
+  pause()
+  @phase = place.phase
+  @performance = place.performance
+  @player = :you
 }
 
 pub fn pause() {
@@ -201,6 +222,6 @@ fn tick(time: F64) {
 
 fn end_lap(time: F64) {
   band.hush(time)
-  if edit @practice is some(practice) { practice.end_lap(@performance) }
-  rewind()
+  if edit @practice is some(practice) { practice.end_lap(@performance, is_own: @player == :you) }
+  if @player == :you { rewind() } else { stop_watching() }
 }
