@@ -1,6 +1,6 @@
 import test_tabs { BrowserTab, css, open_blank_tab, wait }
 
-import ./driving { Earpiece, best_strokes, count_in, open_waltz, play }
+import ./driving { Earpiece, best_strokes, choose_bars, count_in, open_waltz, play }
 
 with test_tabs, Speaker = Earpiece {}
 
@@ -104,6 +104,12 @@ test "the whole game fits the window, before the dance and during it" {
   expect tab.bounding_box(css(".game")).height <= F64(height)
 }
 
+test "on a laptop, the opening card leaves room for the roll's bar numbers" {
+  tab = open_waltz()
+  tab.resize(1366, 768)
+  expect tab.bounding_box(css(".game")).height <= 768.0
+}
+
 fn open_phone(width: Int, height: Int) -> BrowserTab {
   tab = open_blank_tab()
   tab.add_touch_screen()
@@ -120,11 +126,15 @@ test "a phone on its side, under its address bar, shows where the bellows shut" 
   expect roll.y + roll.height <= 304.0
 }
 
+const upright_phones: List<(Int, Int)> = [(320, 480), (360, 560), (390, 664), (430, 740)]
+
+const sideways_phones: List<(Int, Int)> = [
+  (568, 280), (640, 280), (667, 320), (740, 304), (844, 340), (932, 380),
+]
+
 test "on any phone, the whole roll is in view during a dance, and no button covers a gauge" {
   set_time_limit(3m)
-  upright = [(320, 480), (360, 560), (390, 664), (430, 740)]
-  sideways = [(568, 280), (640, 280), (667, 320), (740, 304), (844, 340), (932, 380)]
-  (width, height) = each(upright[..] + sideways[..])
+  (width, height) = each(upright_phones + sideways_phones)
   tab = open_phone(width, height)
   for button in ["Watch the old hand", "Stop watching", "Play"] {
     tab.click(button)
@@ -137,4 +147,36 @@ test "on any phone, the whole roll is in view during a dance, and no button cove
     expect roll.y >= 0.0 and roll.y + roll.height <= F64(height)
     expect not tab.overflows_horizontally(css("html"))
   }
+}
+
+fn is_in_view(tab: BrowserTab, selector: Str, height: Int) -> Bool {
+  boxes = tab.bounding_boxes(css(selector))
+  not boxes.is_empty() and boxes.all(box => box.y >= 0.0 and box.y + box.height <= F64(height))
+}
+
+test "on any phone, a lap's figures are in view and clear of the roll, and so is the choice of bars" {
+  set_time_limit(3m)
+  (width, height) = each(upright_phones + sideways_phones)
+  tab = open_phone(width, height)
+  tab.set_frame_rate(4)
+  tab.tap("Practise")
+  expect is_in_view(tab, ".notice :is(select, button)", height)
+  choose_bars(tab, 5, 5)
+  tab.tap("Start practising")
+  wait(4s)
+
+  // The picture cuts off whatever sticks out of it.
+  figures = tab.bounding_box(css(".last-lap p"))
+  expect figures.y >= tab.bounding_box(css(".stage")).y
+  expect is_in_view(tab, ".last-lap p, .roll, .actions button", height)
+  expect not figures.overlaps(tab.bounding_box(css(".roll")))
+  for gauge in tab.bounding_boxes(css(".gauges dl > div")) {
+    expect not tab.bounding_boxes(css(".actions button")).any(box => box.overlaps(gauge))
+  }
+
+  tab.tap("Pause")
+  expect is_in_view(tab, ".notice :is(select, button), .last-lap p, .actions button", height)
+  card = tab.bounding_box(css(".notice"))
+  expect not tab.bounding_boxes(css(".last-lap p, .actions button")).any(box => box.overlaps(card))
+  expect not tab.overflows_horizontally(css("html"))
 }

@@ -16,12 +16,18 @@
   line-height: 1.4;
 }
 
+/* This keeps its three buttons in a row. */
+.welcome { width: 21.5rem; }
+
 h2 { margin: 0; font-size: 1.45rem; line-height: 1.15; }
 p { margin: 0; color: var(--faint); }
 ul { display: grid; gap: 0.3rem; margin: 0; padding: 0; list-style: none; }
 li { margin: 0; }
 footer { display: flex; flex-wrap: wrap; gap: 0.5rem; margin-top: 0.25rem; }
-footer button { flex: auto; }
+footer button { flex: auto; padding-inline: 0.5rem; }
+
+/* The focus scrolls a phone to the first button, and this brings a second row along. */
+footer .primary { scroll-margin-bottom: 4rem; }
 
 .push { color: var(--push); }
 .pull { color: var(--pull); }
@@ -68,4 +74,10 @@ footer button { flex: auto; }
   }
 
   h2 { font-size: 1.15rem; }
+}
+
+/* The smallest phones have no room for this heading as well as the last lap's figures. */
+@media (height < 33rem) and (orientation: portrait) {
+  .practice { padding-block: 0.3rem; }
+  .practice h2 { display: none; }
 }

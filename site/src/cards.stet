@@ -76,7 +76,7 @@ view PractiseButton() {
 view PracticeCard(practice: Practice) {
   live is_paused = session.phase == :paused
 
-  <section class="notice" aria-label="Practice">
+  <section class="notice practice" aria-label="Practice">
     <h2>if @is_paused { "Taking a breather in lap {practice.lap}" } else { "A few bars, over and over" }</h2>
     <Chooser practice={practice}/>
     <footer>

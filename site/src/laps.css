@@ -14,3 +14,9 @@ p {
 }
 
 b { color: var(--gold); }
+
+/* On a phone on its side, the picture may be only two lines high. */
+@media (width < 32rem) or (height < 30rem) {
+  .last-lap { bottom: 0.15rem; }
+  p { padding: 0.05rem 0.5rem; font-size: 0.85rem; line-height: 1.2; }
+}
