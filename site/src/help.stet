@@ -45,6 +45,13 @@ pub view Help(on.close) {
     <p>
       "Every tune is checked first, so there’s always a way through without a wrong note or a gasp. The old hand will show you."
     </p>
+    <h3>"Practise"</h3>
+    <p>
+      "Choose Practise, on the opening card or after a result, to play a few bars over and over at 100%, 75% or 50% speed. The bars are numbered on the roll. Each lap starts as the old hand reaches that bar, often in the middle of a stroke. The count-in shows which way it’s going, so keep to that to carry it on, or turn to start a new one."
+    </p>
+    <p>
+      "A lap can’t be lost, and earns no stars. After each you’ll see your right notes, and your pints beside the old hand’s. Pause to change the bars, the speed or the chalk marks, or to watch the old hand play a lap. The laps go on until you press Stop practising."
+    </p>
     <footer><button class="primary" on.click={on.close()}>"Got it"</button></footer>
   </dialog.Dialog>
 }
