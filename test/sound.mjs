@@ -43,8 +43,8 @@ const play = (steps, moves, frameRate) => record({ address, seconds: at(steps), 
 
 // Checks that just these reeds sound during a step, and that they're in tune. At their loudest
 // harmonic, a melody note is at about -20 dB, a chord's reed at -28, and noise and echoes at -46.
-function assertReeds(sound, step, note, arrow, chords = leftHand) {
-  const spectrum = new Spectrum(sound, at(step) + 0.06, at(step) + 0.24)
+function assertReeds(sound, step, note, arrow, chords = leftHand, start = at(step)) {
+  const spectrum = new Spectrum(sound, start + 0.06, start + 0.24)
   const reeds = [note, ...chords[arrow][step % 6]]
   for (const reed of reeds) {
     const cents = spectrum.centsOff(reed)
@@ -110,6 +110,21 @@ test("a waltz in B minor sounds the other two chords, and the highest and lowest
   const sound = await record({ address, seconds: at(44), moves: strokes(arrows) })
   const notes = [[0, "D5"], [2, "D5"], [6, "C#5"], [8, "B4"], [21, "D6"], [42, "C#4"]]
   for (const [step, note] of notes) assertReeds(sound, step, note, arrows[step], chords)
+})
+
+test("a lap at half speed has the same pitches, and only the count-in follows it", async () => {
+  // These are bars 5 to 8, which are steps 24 to 47.
+  const slowAt = step => 2 * at(step - 24)
+  const moves = range(24, 48).map(step => turn(bestStrokes[step], slowAt(step)))
+  const sound = await record({ address, seconds: slowAt(56), moves, practice: [5, 8, "half"] })
+  for (const step of range(24, 48)) {
+    assertReeds(sound, step, melody[step], bestStrokes[step], leftHand, slowAt(step))
+  }
+
+  // Applause would fill the gap between the second and third counts.
+  assertNoise(sound, slowAt(49.5), slowAt(50.5), -45)
+  assertQuieter(sound, slowAt(51.5), slowAt(51.9), -70)
+  assertReeds(sound, 24, melody[24], "v", leftHand, slowAt(54))
 })
 
 test("a whole tune never clips", () => {

@@ -66,6 +66,16 @@ test "what's held stays held between laps, and nothing sounds in the count-in" {
   expect is_pushing(tab) and gauges(tab)[3] == "3 of 3"
 }
 
+test "a finger stays down between laps, even on a note that scrolls away" {
+  set_time_limit(3m)
+  tab = start_practising(5, 6)
+  tab.finger_down(css(".note:nth-of-type(3) rect.head"), 5.0, 5.0)
+  wait_steps(14)
+  expect last_lap(tab).starts_with("Lap 1:") and is_pushing(tab)
+  tab.finger_up()
+  expect not is_pushing(tab)
+}
+
 test "a lap's figures stay until the next lap ends, which counts from nothing" {
   tab = start_practising(5, 5)
   play(tab, "vvvvvvvv")

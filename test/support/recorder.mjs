@@ -5,10 +5,11 @@ import { runInPage } from "./chromium.mjs"
 
 export const sampleRate = 48_000
 
-// Each move is `{ at, click }`, `{ at, keydown }` or `{ at, keyup }`, in seconds after Play.
-export async function record({ address, seconds, moves = [], frameRate = 60 }) {
+// Each move is `{ at, click }`, `{ at, keydown }` or `{ at, keyup }`, in seconds after the start. That's
+// Play, unless `practice` has a value for each field in the choice of bars.
+export async function record({ address, seconds, moves = [], frameRate = 60, practice }) {
   const setup = `(${installRecorder})(${sampleRate}, ${seconds}, ${frameRate})`
-  const call = `record(${JSON.stringify(moves.toSorted((a, b) => a.at - b.at))})`
+  const call = `record(...${JSON.stringify([moves.toSorted((a, b) => a.at - b.at), practice])})`
   const base64 = await runInPage(process.env.SITE, address, setup, call)
   return new Float32Array(new Uint8Array(Buffer.from(base64, "base64")).buffer)
 }
@@ -59,12 +60,24 @@ function installRecorder(sampleRate, seconds, frameRate) {
     await settle()
   }
 
-  window.record = async moves => {
+  async function startPractising(values) {
+    await make({ click: "Practise" })
+    for (const [i, value] of values.entries()) {
+      const field = document.querySelectorAll("select")[i]
+      field.value = value
+      field.dispatchEvent(new Event("change", { bubbles: true }))
+      await settle()
+    }
+
+    await make({ click: "Start practising" })
+  }
+
+  window.record = async (moves, practice) => {
     while (!button("Play")) await drawFrame()
 
     // Painting the inn would take most of the time.
     document.body.style.display = "none"
-    await make({ click: "Play" })
+    await (practice ? startPractising(practice) : make({ click: "Play" }))
 
     let rendered
     for (let frame = 1; frame / frameRate < seconds - 0.01; frame++) {
