@@ -77,13 +77,21 @@ view PracticeCard(practice: Practice) {
   live is_paused = session.phase == :paused
 
   <section class="notice practice" aria-label="Practice">
-    <h2>if @is_paused { "Taking a breather in lap {practice.lap}" } else { "A few bars, over and over" }</h2>
+    <h2>
+      if @is_paused {
+        "Taking a breather in lap {practice.lap}"
+      } else {
+        "A few bars, over and over"
+      }
+    </h2>
     <Chooser practice={practice}/>
     <footer>
       if @is_paused {
         <PauseButtons/>
       } else {
-        <button class="primary" autofocus on.click={session.start_over()}>"Start practising"</button>
+        <button class="primary" autofocus on.click={session.start_over()}>
+          "Start practising"
+        </button>
       }
       <button on.click={session.watch_lap()}>"Watch the old hand"</button>
       <button on.click={session.stop()}>"Stop practising"</button>

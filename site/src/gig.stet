@@ -83,6 +83,7 @@ pub fn Gig.new(dance: Dance, number: Number) -> Gig {
 pub fn Gig.begin(self) -> Performance {
   // The player gets the very tune and leak that the plan was checked against.
   claim identical(result.tune, @model.tune) and result.leak == @model.leak and result.tick == 0
+  claim result.is_on_route() and result.pumped == 0 and result.verdicts.is_empty()
 
   Performance(@model.tune, @model.leak)
 }

@@ -11,7 +11,9 @@ pub view LastLap() {
 view Figures(score: Score) {
   <p>
     <span>
-      <b>if score.lap is some(lap) { "Lap {lap}: " } else { "Old hand: " }</b>
+      <b>
+        if score.lap is some(lap) { "Lap {lap}: " } else { "Old hand: " }
+      </b>
       "{score.right_notes} of {score.notes} notes"
     </span>
     " "

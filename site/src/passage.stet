@@ -20,9 +20,23 @@ pub type Passage {
   // The old hand's lap.
   pub readonly model: Performance,
 }
+  // A lap starts as the old hand gets there, with a full floor and nothing counted.
+  claim @opening.is_on_route() and @opening.crowd.dancers == 8
+  claim @opening.pumped == 0 and @opening.verdicts.is_empty()
+
+  // The old hand's lap is flawless, and lifts what that stretch of the whole tune does.
+  claim @model.silent_ticks == 0 and every verdict in @model.verdicts { verdict == :right }
+  claim identical(@model.tune, @opening.tune) and @model.has_kept_route(@opening)
+
+  // A lap takes some time, and so it can't miss its end.
+  claim @opening.tick < @model.tick
 
 pub fn Passage.new(gig: Gig, bars: Bars) -> Passage {
   require bars.last <= gig.bar_count()
+  claim result.bars == bars
+  claim identical(result.opening.tune, gig.model.tune) and result.opening.leak == gig.model.leak
+  claim result.opening.tick == (bars.first - 1) * gig.dance.bar * 60
+  claim result.model.tick == bars.last * gig.dance.bar * 60
 
   var lead_up = gig.begin()
   lead_up.follow_plan(until: (bars.first - 1) * gig.dance.bar_ticks())

@@ -3,6 +3,7 @@ import ./bellows { Air, Bellows, capacity, flow, ticks_per_step }
 import ./cellar { Depth, brim, depth_after, starting_depth }
 import ./chart { Direction, Key, Pitch, finger, offers }
 import ./crowd { Crowd, Hearing, Verdict, full_floor }
+import ./route
 import ./tune { Tune, plan_has_room, planned_air }
 
 pub type Ending = finished | flooded | deserted
@@ -35,6 +36,7 @@ pub type Performance {
 pub fn Performance.new(tune: Tune, leak: Size) -> Performance {
   claim result.tick == 0 and result.verdicts.is_empty() and result.has_judged_all_heard()
   claim identical(result.tune, tune) and result.leak == leak
+  claim result.is_on_route() and result.pumped == 0
 
   Performance { tune, leak }
 }
@@ -181,15 +183,46 @@ fn Performance.judge_note(edit self) {
 // The direction that the tune's own plan takes at the next tick.
 pub fn Performance.planned_direction(self) -> Direction { @tune.plan[@step()] }
 
-pub fn Performance.follow_plan(edit self, until: Int) {
-  require @tick <= until <= @tune.ticks()
+// The bellows and the flood are as the old hand has them at this tick, and there's been no slip.
+pub spec fn Performance.is_on_route(self) -> Bool {
+  @bellows.air == planned_air(@tune, @tick)
+    and @bellows.direction == route.direction_after(@tune, @tick)
+    and @bellows.travel == route.travel_after(@tune, @tick)
+    and @depth == route.flood_after(@tune, @leak, @tick)
+    and @is_flawless()
+}
 
-  while @tick < until { @play(@planned_direction()) }
+pub fn Performance.follow_plan(edit self, until: Int) {
+  proved require @tick <= until <= @tune.ticks()
+  claim @tick == until and identical(@tune, old @tune) and @leak == old @leak
+  claim if (old self).is_on_route() { @has_kept_route(old self) }
+
+  while @tick < until {
+    invariant @tick <= until and identical(@tune, old @tune) and @leak == old @leak
+    invariant if (old self).is_on_route() { @has_kept_route(old self) }
+
+    proof plan_has_room(@tune, @tick)
+    @play(@planned_direction())
+  }
+}
+
+// Since then, it has added just the water and the notes that the old hand does.
+pub spec fn Performance.has_kept_route(self, since: Performance) -> Bool {
+  @is_on_route()
+    and @pumped - since.pumped
+      == route.water_after(@tune, @tick) - route.water_after(@tune, since.tick)
+    and @verdicts.size - since.verdicts.size
+      == route.notes_after(@tune, @tick) - route.notes_after(@tune, since.tick)
 }
 
 // The same moment for a player who steps in here. The bellows, the water and the stroke that's
 // under way stay as they are, and everything that's counted starts from nothing.
 pub fn Performance.taken_over(self) -> Performance {
+  claim identical(result.tune, @tune) and result.leak == @leak and result.tick == @tick
+  claim result.bellows == @bellows and result.depth == @depth and result.crowd.dancers == 8
+  claim result.pumped == 0 and result.verdicts.is_empty() and result.has_judged_all_heard()
+  claim if @is_on_route() { result.is_on_route() }
+
   Performance {
     tune: @tune,
     leak: @leak,

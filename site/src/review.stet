@@ -15,7 +15,9 @@ pub view Review() {
 view BarNumbers() {
   <ol class="bar-numbers" aria-label="Bars">
     for bar in 1..=session.current.bar_count() {
-      <li class.chosen={session.practice is not none and session.includes_bar(bar)}><span>"{bar}"</span></li>
+      <li class.chosen={session.practice is not none and session.includes_bar(bar)}>
+        <span>"{bar}"</span>
+      </li>
     }
   </ol>
 }

@@ -112,7 +112,12 @@ fn rewind() {
 }
 
 pub fn offer_practice() {
-  bars = if @phase == :over { suggestion.after(@current, @performance) } else { suggestion.first_bars }
+  bars = if @phase == :over {
+    suggestion.after(@current, @performance)
+  } else {
+    suggestion.first_bars
+  }
+
   choose_practice(bars, :three_quarters)
 }
 

@@ -3,6 +3,8 @@
 import ./bellows { Air, long_strokes_pump_most, stroke_yield, ticks_per_step, yield_is_sum_of_flow }
 import ./chart { BassKey, Direction, offers }
 import ./dance { Dance }
+import ./gig { Gig }
+import ./passage { Bars, Passage }
 import ./performance { Performance }
 import ./tune { Tune }
 import ./voicing { voicing }
@@ -123,4 +125,23 @@ pub fn play_note(edit performance: Performance, directions: [Direction]) -> Int 
   }
 
   right_ticks
+}
+
+// Sets any passage beside the whole tune, played by the old hand from the top. The lap starts as
+// the tune reaches its first bar, and by its last has as many notes and as much water as the tune
+// added.
+pub fn lap_goes_as_whole_tune(gig: Gig, bars: Bars) -> Bool {
+  require bars.last <= gig.bar_count()
+  claim result
+
+  passage = Passage(gig, bars)
+  var whole = gig.begin()
+  whole.follow_plan(until: (bars.first - 1) * gig.dance.bar * ticks_per_step)
+  before = copy whole
+  whole.follow_plan(until: bars.last * gig.dance.bar * ticks_per_step)
+
+  passage.opening.bellows == before.bellows
+    and passage.opening.depth == before.depth
+    and passage.model.pumped == whole.pumped - before.pumped
+    and passage.model.right_notes() == whole.verdicts.size - before.verdicts.size
 }
