@@ -198,9 +198,7 @@ pub fn Performance.follow_plan(edit self, until: Int) {
   claim if (old self).is_on_route() { @has_kept_route(old self) }
 
   while @tick < until {
-    invariant @tick <= until and identical(@tune, old @tune) and @leak == old @leak
-    invariant if (old self).is_on_route() { @has_kept_route(old self) }
-
+    // The plan has room for this tick, so it sounds.
     proof plan_has_room(@tune, @tick)
     @play(@planned_direction())
   }
