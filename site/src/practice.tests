@@ -1,9 +1,11 @@
-import test_tabs { BrowserTab, css, wait }
+import test_tabs { BrowserTab, css, open_tab, wait }
 
+import ./dance { Dance }
 import ./driving {
   Earpiece, best_strokes, catch_up, choice, choose_bars, count_in, gauges, is_pushing, last_lap,
   numbers, open_waltz, play, wait_steps,
 }
+import ./gig { Gig }
 import ./speaker { Speaker }
 
 with test_tabs, Speaker = Earpiece {}
@@ -262,4 +264,48 @@ test "leaving the old hand's lap for another dance leaves nothing to come back t
   tab.click("Watch the old hand")
   tab.click("Stop watching")
   expect tab.is_visible("Play") and gauges(tab) == ["50%", "8 of 8", "0", "0 of 0"]
+}
+
+type Stage = choosing | counted_in | mid_lap | paused | watching | watched
+
+// The last bar is where a real dance would finish, and earn a star.
+test "wherever practice is left, no stars are saved and the next dance plays as ever" {
+  set_time_limit(3m)
+  tab = open_waltz()
+  choose_bars(tab, 32, 32, speed: "75%")
+  stage = each(Stage.all)
+  if stage != :choosing {
+    count_in(tab, "Start practising", step: 360ms)
+    play(tab, if stage == :counted_in { "vvvvvv^" } else { "vvvvvv^^^^^^^^" }, step: 360ms)
+    expect last_lap(tab).starts_with("Lap 1:")
+  }
+
+  if stage is :paused | :watching | :watched { tab.click("Pause") }
+  if stage is :watching | :watched { tab.click("Watch the old hand") }
+  if stage == :watching { tab.click("Stop watching") }
+  if stage == :watched { wait(5s) }
+  tab.click("Stop practising")
+  expect tab.count(css("[aria-label='0 of 3 stars']")) == 5
+
+  // app.tests works out these figures, for a page that has just been opened.
+  count_in(tab)
+  play(tab, "vvv^^^^^^^^^")
+  expect gauges(tab) == ["50%", "7 of 8", "18", "6 of 7"]
+  wait(8s)
+  expect tab.is_visible("The last dancer went home")
+}
+
+test "the old hand gets through the whole of the longest tunes, on time" {
+  set_time_limit(3m)
+  (dance, bars, step) = each((Dance.polka, 64, 234ms), (Dance.reel, 32, 186ms))
+  gig = Gig(dance, 1)
+  tab = open_tab("/?dance={dance.name}&tune=1")
+  tab.set_frame_rate(5)
+  choose_bars(tab, 1, bars)
+  tab.click("Watch the old hand")
+  wait(step * (8 + 255))
+  expect last_lap(tab) == ""
+  wait(1s)
+  expect last_lap(tab)
+    == "Old hand: {gig.notes.size} of {gig.notes.size} notes {pints(gig.model.pumped)} pints"
 }
