@@ -8,7 +8,8 @@ import ./tune { Tune, plan_has_room, planned_air }
 
 pub type Ending = finished | flooded | deserted
 
-// The ticks from one turn of the bellows to the next, including any spent at a limit.
+// The ticks from one turn of the bellows to the next, including any spent at a limit. If a lap took
+// it over, `drops` has only what it has lifted since.
 pub data Stroke { direction: Direction, start: Int, air: Air, ticks: Int = 0, drops: Int = 0 }
 
 pub type Performance {
