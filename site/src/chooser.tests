@@ -72,3 +72,19 @@ test "a key that opens a list doesn't hold the bellows, since its release may ne
   tab.key_down(each("space", "down"))
   expect not is_pushing(tab)
 }
+
+// A test can't see the "…" in a list that's too narrow. A list's padding and arrow take 46 pixels,
+// and in a wide font "100%" takes 46 more, and three digits 31.
+test "every list has room for its longest choice, at any width" {
+  set_time_limit(3m)
+  tab = open_waltz()
+  choose_bars(tab, 30, 32, speed: "100%")
+  for width in [1280, 320, 568, 820, 844, 1920] {
+    for height in [800, 280] {
+      tab.resize(width, height)
+      expect tab.bounding_box("Speed").width >= 92.0
+      expect tab.bounding_boxes(css("select")).all(list => list.width >= 77.0)
+      expect not tab.overflows_horizontally(css(".chooser"))
+    }
+  }
+}
