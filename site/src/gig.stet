@@ -7,6 +7,7 @@ import ./composer
 import ./dance { Dance }
 import ./mode { Mode }
 import ./performance { Performance, rehearse }
+import ./planner
 import ./titles
 import ./tune { Note, Tune }
 
@@ -35,6 +36,8 @@ pub type Gig {
   pub readonly number: Number,
   pub readonly title: Text,
   pub readonly mode: Mode,
+  // Whether the tune is played twice through. If so, the notes and the model cover both times.
+  pub readonly is_twice: Bool = false,
   pub readonly notes: List<Note>,
   // How the tune goes when it's played by its plan. The page calls this player the old hand.
   pub readonly model: Performance,
@@ -78,6 +81,26 @@ pub fn Gig.new(dance: Dance, number: Number) -> Gig {
       return Gig { dance, number, title, mode, notes: tune.notes(), model }
     }
   }
+}
+
+// The same tune played twice as one dance. Some tunes have no route that lasts that long.
+pub fn Gig.twice_through(self) -> Gig? {
+  claim if result is some(twice) {
+    twice.is_twice
+      and twice.dance == @dance
+      and twice.number == @number
+      and twice.title == @title
+      and twice.mode == @mode
+      and twice.model.tune.steps == @model.tune.steps + @model.tune.steps
+      and twice.model.leak == @model.leak
+  }
+
+  // A plan needn't end with the air that it began with, so it can't simply be repeated.
+  steps = @model.tune.steps + @model.tune.steps
+  tune = try Tune.checked(steps, try planner.best_plan(steps))
+  model = rehearse(tune, @model.leak)
+  if model.ending() != :finished or not has_leeway(model, @dance) { return none }
+  Gig { ..self, is_twice: true, notes: tune.notes(), model }
 }
 
 pub fn Gig.begin(self) -> Performance {

@@ -102,3 +102,36 @@ test "90% of 526 pints is rounded down, so 473 earn the star for water and 472 d
   too_little = with_twitches(gig, [900, 1400])
   expect pints(too_little.pumped) == 472 and gig.stars(too_little) == [:finish, :melody]
 }
+
+fn twice(dance: Dance, number: Number) -> Gig {
+  Gig(dance, number).twice_through() else panic("that tune can't be played twice")
+}
+
+test "twice through has every note again, and a plan that earns every star" (
+  dance: Dance,
+  number: Number,
+) {
+  set_time_limit(120s)
+  once = Gig(dance, number)
+  gig = once.twice_through() else return
+  length = once.model.tune.steps.size
+  expect gig.notes == once.notes + once.notes.map(it => Note { ..it, start: it.start + length })
+  expect gig.bar_count() == 2 * once.bar_count()
+  for ms in [-60, 0, 60] { expect gig.stars(with_lag(gig, ms)) == Star.all }
+}
+
+test "the tunes that are offered first can all be played twice" {
+  dance = each(Dance.all)
+  expect Gig(dance, house_number(dance)).twice_through() is not none
+}
+
+test "the stars for twice through go by both times" {
+  gig = twice(:waltz, 5)
+  expect (gig.notes.size, pints(gig.model.pumped)) == (196, 1154)
+  expect (gig.notes_for_star(), gig.pints_for_star()) == (187, 1038)
+}
+
+test "a tune isn't played twice if it would run out of air, flood, or flood a late player" {
+  (dance, number) = each((Dance.waltz, 231), (Dance.reel, 80), (Dance.jig, 2047))
+  expect Gig(dance, number).twice_through() is none
+}
