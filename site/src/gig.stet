@@ -97,10 +97,17 @@ pub fn Gig.twice_through(self) -> Gig? {
 
   // A plan needn't end with the air that it began with, so it can't simply be repeated.
   steps = @model.tune.steps + @model.tune.steps
-  tune = try Tune.checked(steps, try planner.best_plan(steps))
-  model = rehearse(tune, @model.leak)
-  if model.ending() != :finished or not has_leeway(model, @dance) { return none }
-  Gig { ..self, is_twice: true, notes: tune.notes(), model }
+
+  // The plan that lifts the most may lift it too late, where one that heeds the leak gets through.
+  for heeded in [0, @model.leak] {
+    tune = try Tune.checked(steps, try planner.best_plan(steps, leak: heeded))
+    model = rehearse(tune, @model.leak)
+    if model.ending() == :finished and has_leeway(model, @dance) {
+      return Gig { ..self, is_twice: true, notes: tune.notes(), model }
+    }
+  }
+
+  none
 }
 
 pub fn Gig.begin(self) -> Performance {

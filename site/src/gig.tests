@@ -135,3 +135,11 @@ test "a tune isn't played twice if it would run out of air, flood, or flood a la
   (dance, number) = each((Dance.waltz, 231), (Dance.reel, 80), (Dance.jig, 2047))
   expect Gig(dance, number).twice_through() is none
 }
+
+test "a tune is still played twice if only a more careful plan outlasts the flood" {
+  gig = twice(:reel, each(263, 1311))
+  steps = gig.model.tune.steps
+  greedy = Tune.checked(steps, planner.best_plan(steps) else []) else panic("it has a plan")
+  expect not has_leeway(rehearse(greedy, gig.model.leak), :reel)
+  for ms in [-60, 0, 60] { expect gig.stars(with_lag(gig, ms)) == Star.all }
+}

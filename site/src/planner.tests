@@ -1,3 +1,4 @@
+import ./bellows { Bellows }
 import ./helpers { melody, strokes }
 import ./tune { Tune }
 
@@ -47,4 +48,28 @@ test "it lifts as much as the best of all plans, tried one by one" (picks: [u8; 
     some(drops) => expect worth(steps, best_plan(steps) else []) == drops
     none => expect best_plan(steps) is none
   }
+}
+
+// The most that the flood rises while a plan is played, tick by tick.
+fn rise_under(plan: [Direction], leak: Size) -> Int {
+  var bellows = Bellows(), level = 0, highest = 0
+  for direction in plan {
+    for _ in 0..60 {
+      level += leak - bellows.work(direction)
+      highest = max(highest, level)
+    }
+  }
+
+  highest
+}
+
+test "given a leak, it keeps the flood as low as any plan does" (picks: [u8; 10], leak: u8) {
+  steps = melody(picks.map(pick => ["A", "A", "A", "A", "D", "G"][pick % 6]).join(""))
+  var rises = List<Int>()
+  for bits in 0..1024 {
+    plan = List.filled_by(10, i => Direction.all[(bits >> i) & 1])
+    if worth(steps, plan) is not none { rises.push(rise_under(plan, leak)) }
+  }
+
+  expect best_plan(steps, leak: leak).map(plan => rise_under(plan, leak)) == rises.min()
 }
