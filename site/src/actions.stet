@@ -40,6 +40,14 @@ view ChalkButton() {
 
 view TuneButtons() {
   <ChalkButton/>
+  <button
+    aria-pressed={session.is_twice_through}
+    data-tip="Play the tune twice, as one dance"
+    on.click={session.toggle_twice_through()}
+  >
+    <Icon name={icons.repeat}/>
+    <span class="wordy">"Twice through"</span>
+  </button>
   <button on.click={session.choose_new_tune()}>
     <Icon name={icons.dices}/>
     <span class="wordy">"New tune"</span>
@@ -55,9 +63,7 @@ view TuneButtons() {
 }
 
 fn copy_link() {
-  gig = session.current
-  link =
-    "{window.location.origin}{window.location.pathname}?dance={gig.dance.name}&tune={gig.number}"
+  link = "{window.location.origin}{window.location.pathname}{session.query()}"
   if await Clipboard.write(link) {
     toasts.show("Copied. That link plays this same tune.", kind: :success)
   } else {

@@ -94,3 +94,8 @@ pub proof fn long_strokes_pump_most(first: Air, second: Air) {
 }
 
 pub fn pints(drops: Int) -> Int { drops / drops_per_pint }
+
+// This has no comma in its thousands, since the gauges and the result have none.
+pub fn pints_in_words(count: Int) -> Text {
+  if count == 1 { "1 pint" } else { "{count} pints" }
+}

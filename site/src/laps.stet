@@ -1,4 +1,5 @@
 // How the latest lap went. It lies over the picture, so that the roll keeps its place and its size.
+import ./bellows { pints_in_words }
 import ./practice { Score }
 import ./session
 
@@ -18,7 +19,7 @@ view Figures(score: Score) {
     </span>
     " "
     <span>
-      {score.pints.with_noun("pint", "pints")}
+      {pints_in_words(score.pints)}
       if score.lap is not none { ", old hand {score.old_hands_pints}" }
     </span>
   </p>

@@ -1,5 +1,5 @@
 // The whole tune at a glance once it's over, with the player's strokes above the old hand's.
-import ./bellows { capacity, pints, ticks_per_step }
+import ./bellows { capacity, pints, pints_in_words, ticks_per_step }
 import ./performance { Performance }
 import ./session
 import ./track
@@ -24,7 +24,7 @@ view BarNumbers() {
 
 // The drawing's units are ticks across and air down, stretched to fit.
 view Strokes(name: Str, performance: Performance) {
-  live summary = "{pints(performance.pumped).with_noun("pint", "pints")} in {performance.strokes.size.with_noun("stroke", "strokes")}"
+  live summary = "{pints_in_words(pints(performance.pumped))} in {performance.strokes.size.with_noun("stroke", "strokes")}"
 
   <figure>
     <figcaption><b>{name}</b><span>{@summary}</span></figcaption>

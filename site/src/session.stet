@@ -26,6 +26,9 @@ pub type Grip = key(Text) | pointer(Int)
 
 data Place { phase: Phase, performance: Performance }
 
+// This is the switch. It stays on through a tune that can only be played once.
+pub var is_twice_through = router.query("times") == "2"
+
 pub var current = gig_in_address()
 pub var performance = @current.begin()
 pub var phase = Phase.ready
@@ -66,7 +69,21 @@ pub live pressed_key = if @is_under_way { @performance.fingered } else { none }
 fn gig_in_address() -> Gig {
   dance = Dance.from_name(router.query("dance") else "") else :waltz
   number = Number.of(router.query("tune")?.to_int() else 0) else house_number(dance)
-  Gig(dance, number)
+  deal(dance, number)
+}
+
+fn deal(dance: Dance, number: Number) -> Gig {
+  once = Gig(dance, number)
+  if @is_twice_through { once.twice_through() else once } else { once }
+}
+
+// How the address, and a link to this tune, end.
+pub fn query() -> Href {
+  if @is_twice_through {
+    "?dance={@current.dance.name}&tune={@current.number}&times=2"
+  } else {
+    "?dance={@current.dance.name}&tune={@current.number}"
+  }
 }
 
 fn full_count_in() -> Int { @current.dance.count_in_steps() * ticks_per_step }
@@ -79,10 +96,20 @@ pub fn choose(dance: Dance) {
 
 pub fn choose_new_tune() { load(@current.dance, 1 + Random.below(last_number)) }
 
+pub fn toggle_twice_through() {
+  @is_twice_through = not @is_twice_through
+  load(@current.dance, @current.number)
+}
+
 fn load(dance: Dance, number: Number) {
-  @current = Gig(dance, number)
+  @current = deal(dance, number)
   stop()
-  router.replace("?dance={dance.name}&tune={number}")
+  router.replace(query())
+}
+
+// A link may have switched it on with its parts in another order, or with some left out.
+task tidy_address {
+  if @is_twice_through { router.replace(query()) }
 }
 
 pub fn stop() {
