@@ -175,3 +175,34 @@ test "it's offered just when New tune is, and stays on for a new tune" {
 
   expect tab.address() != waltz_twice and tab.address().ends_with("&times=2")
 }
+
+fn says_once_only(tab: BrowserTab) -> Bool {
+  tab.has_text(css(".welcome"), "This tune plays only once")
+}
+
+test "a tune that can't last twice is the same tune played once, and the card says so" {
+  address = each("/?dance=waltz&tune=231", "/?dance=reel&tune=80")
+  tab = open(address)
+  tab.click("Chalk marks")
+  once = (tab.texts(css(".gauges h2, .note")), numbers(tab, ".chalk", "points"))
+  expect not says_once_only(tab)
+  tab.click("Twice through")
+  if each(false, true) { tab.reload() }
+  expect says_once_only(tab) and is_on(tab) and tab.address() == "{address}&times=2"
+  expect (tab.texts(css(".gauges h2, .note")), numbers(tab, ".chalk", "points")) == once
+
+  tab.click(css("[role=tab]", showing: "Polka"))
+  expect not says_once_only(tab)
+  tab.click("Practise")
+  expect bars_offered(tab) == 128
+}
+
+// One reel in thirty can't be played twice.
+test "New tune passes over the tunes that can't last twice" {
+  set_time_limit(3m)
+  tab = open("/?dance=reel&tune=80&times=2")
+  for _ in 0..100 {
+    tab.click("New tune")
+    expect not says_once_only(tab)
+  }
+}

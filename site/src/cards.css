@@ -32,6 +32,7 @@ footer .primary { scroll-margin-bottom: 4rem; }
 .push { color: var(--push); }
 .pull { color: var(--pull); }
 .water { color: var(--water); }
+.once-only { color: var(--gold); }
 
 .goals { gap: 0.5rem; }
 .goals li { display: flex; align-items: center; gap: 0.8rem; }

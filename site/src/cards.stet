@@ -29,8 +29,12 @@ view DanceCard() {
 view Welcome() {
   <section class="notice welcome">
     <h2>"The tide is in, and the dance must go on"</h2>
-    <p>
-      "Your accordion is also the cellar’s pump. It fingers the tune by itself, and you work the bellows."
+    <p role="status" class.once-only={session.is_once_only}>
+      if session.is_once_only {
+        "This tune plays only once, as even the old hand can’t get through it twice. New tune finds one that goes twice."
+      } else {
+        "Your accordion is also the cellar’s pump. It fingers the tune by itself, and you work the bellows."
+      }
     </p>
     <ul>
       <li>

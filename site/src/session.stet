@@ -50,6 +50,8 @@ var grips: List<Grip> = []
 // The time of the latest tick, on the frames' clock.
 var ticked_at: F64? = none
 
+pub live is_once_only = @is_twice_through and not @current.is_twice
+
 pub live direction = match @player {
   :you => if @grips.is_empty() { Direction.pull } else { Direction.push }
   :old_hand if @performance.ending() is none => @performance.planned_direction()
@@ -94,7 +96,12 @@ pub fn choose(dance: Dance) {
   if dance != @current.dance { load(dance, house_number(dance)) }
 }
 
-pub fn choose_new_tune() { load(@current.dance, 1 + Random.below(last_number)) }
+pub fn choose_new_tune() {
+  loop {
+    load(@current.dance, 1 + Random.below(last_number))
+    if not @is_once_only { return }
+  }
+}
 
 pub fn toggle_twice_through() {
   @is_twice_through = not @is_twice_through
