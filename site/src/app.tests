@@ -110,11 +110,11 @@ test "on a laptop, the opening card leaves room for the roll's bar numbers" {
   expect tab.bounding_box(css(".game")).height <= 768.0
 }
 
-fn open_phone(width: Int, height: Int) -> BrowserTab {
+fn open_phone(width: Int, height: Int, address: Str = "/") -> BrowserTab {
   tab = open_blank_tab()
   tab.add_touch_screen()
   tab.resize(width, height)
-  tab.visit("/")
+  tab.visit(address)
   tab.set_frame_rate(10)
   tab
 }
@@ -179,4 +179,20 @@ test "on any phone, a lap's figures are in view and clear of the roll, and so is
   card = tab.bounding_box(css(".notice"))
   expect not tab.bounding_boxes(css(".last-lap p, .actions button")).any(box => box.overlaps(card))
   expect not tab.overflows_horizontally(css("html"))
+}
+
+test "in any window, the switch and the buttons beside it can be reached, and cover nothing" {
+  set_time_limit(3m)
+  (width, height) = each(upright_phones + sideways_phones + [(1120, 700), (1280, 800)])
+  tab = open_phone(width, height, address: "/?dance=waltz&tune=5")
+  for address in ["/?dance=waltz&tune=5&times=2", "/?dance=waltz&tune=5"] {
+    tab.tap("Twice through")
+    expect tab.address() == address and not tab.overflows_horizontally(css("html"))
+    others = tab.bounding_boxes(css(".gauges hgroup, .gauges dl > div, .notice"))
+    for button in tab.bounding_boxes(css(".actions button")) {
+      expect button.x + button.width <= F64(width) and not others.any(box => box.overlaps(button))
+    }
+  }
+
+  if width < height { expect not tab.overflows_horizontally(css(".gauges h2")) }
 }

@@ -1,7 +1,7 @@
 .gauges {
   position: relative;
   display: grid;
-  grid-template-columns: minmax(0, 1fr) auto minmax(0, 1fr);
+  grid-template-columns: minmax(0, 1fr) auto minmax(max-content, 1fr);
   align-items: center;
   gap: 0.4rem 1rem;
   padding: 0.5rem var(--gutter);
@@ -20,7 +20,6 @@ dd { margin: 0; font-size: 1.2rem; font-weight: 700; font-variant-numeric: tabul
 .progress { position: absolute; bottom: -1px; left: 0; height: 2px; background: var(--gold); transition: width 0.5s linear; }
 
 @media (width < 52rem) {
-  .gauges { grid-template-columns: minmax(0, 1fr) auto minmax(max-content, 1fr); }
   dl { grid-template-columns: repeat(4, 5.25rem); }
   dd { font-size: 1rem; }
 }
@@ -29,4 +28,19 @@ dd { margin: 0; font-size: 1.2rem; font-weight: 700; font-variant-numeric: tabul
   .gauges { grid-template-columns: minmax(0, 1fr) auto; }
   h2 { font-size: 1.05rem; }
   dl { grid-area: 2 / 1 / 3 / 3; grid-template-columns: repeat(4, 1fr); }
+}
+
+/* On a small phone, a tune's four buttons close up. Upright, its title may take more lines. */
+@media (width < 38rem) {
+  .has-tune-buttons .actions { gap: 0.125rem; }
+}
+
+@media (width < 38rem) and (orientation: portrait) {
+  .has-tune-buttons { column-gap: 0.5rem; }
+  .has-tune-buttons h2 { white-space: normal; }
+}
+
+/* On its side, they need the margin too, to stay clear of the card. */
+@media (width < 38rem) and (orientation: landscape) {
+  .has-tune-buttons { padding-right: 0.25rem; }
 }
