@@ -24,3 +24,20 @@ path { stroke-linecap: round; vector-effect: non-scaling-stroke; }
 @container (width < 0.55rem) {
   li:nth-child(4n + 3) span { display: none; }
 }
+
+/* A polka twice through has numbers of three digits, which thin out sooner, and further. */
+@container (width < 1.6rem) {
+  .three-digits li:nth-child(even) span { display: none; }
+}
+
+@container (width < 0.8rem) {
+  .three-digits li:nth-child(4n + 3) span { display: none; }
+}
+
+@container (width < 0.4rem) {
+  .three-digits li:nth-child(8n + 5) span { display: none; }
+}
+
+@container (width < 0.2rem) {
+  .three-digits li:nth-child(16n + 9) span { display: none; }
+}

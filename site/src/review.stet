@@ -13,7 +13,7 @@ pub view Review() {
 }
 
 view BarNumbers() {
-  <ol class="bar-numbers" aria-label="Bars">
+  <ol class="bar-numbers" class.three-digits={session.current.bar_count() >= 100} aria-label="Bars">
     for bar in 1..=session.current.bar_count() {
       <li class.chosen={session.practice is not none and session.includes_bar(bar)}>
         <span>"{bar}"</span>

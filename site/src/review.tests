@@ -29,21 +29,28 @@ test "the drawing numbers the bars" {
 
 test "each bar's number is under its bar, and none runs into the next" {
   set_time_limit(3m)
-  (dance, bars) = each(("waltz", 32), ("polka", 64))
+  (query, bars, fewest) = each(
+    ("dance=waltz", 32, 8),
+    ("dance=polka", 64, 16),
+    ("dance=waltz&times=2", 64, 16),
+    ("dance=polka&times=2", 128, 8),
+  )
   (width, height) = each((320, 480), (568, 280), (1366, 768))
-  tab = open_tab("/?dance={dance}")
+  tab = open_tab("/?{query}")
   tab.set_frame_rate(4)
   tab.resize(width, height)
   tab.click("Play")
   wait(12s)
   drawing = tab.bounding_box(css("figure:first-child svg"))
+  expect tab.count(css(".bar-numbers li")) == bars
   for i, box in tab.bounding_boxes(css(".bar-numbers li")) {
     expect (box.x - drawing.x - drawing.width * F64(i) / F64(bars)).abs() < 1.0
   }
 
   shown = tab.bounding_boxes(css(".bar-numbers span"))
-  expect shown.size >= bars / 4
+  expect shown.size >= fewest
   for i in 1..shown.size { expect shown[i - 1].x + shown[i - 1].width < shown[i].x }
+  expect not tab.overflows_horizontally(css("html"))
 }
 
 test "the old hand plays every note whatever is pressed, and earns the player no stars" {
