@@ -45,6 +45,13 @@ pub view Help(on.close) {
     <p>
       "Every tune is checked first, so there’s always a way through without a wrong note or a gasp. The old hand will show you."
     </p>
+    <h3>"Twice through"</h3>
+    <p>
+      "Switch on Twice through, the looping arrows beside New tune, to go round the tune again without a break. The bellows, the flood and the dancers carry on, so save some air for the join. It’s one dance: notes and pints count over both times, and the bar numbers run on."
+    </p>
+    <p>
+      "The switch stays on for other tunes, and goes into the link. A few tunes can’t be got through twice, even by the old hand. Those play once, and the opening card says so."
+    </p>
     <h3>"Practise"</h3>
     <p>
       "Choose Practise, on the opening card or after a result, to play a few bars over and over at 100%, 75% or 50% speed. The bars are numbered on the roll. Each lap starts as the old hand reaches that bar, often in the middle of a stroke. The count-in shows which way it’s going, so keep to that to carry it on, or turn to start a new one."

@@ -58,6 +58,7 @@ test "opening the rules pauses the dance, and closing them leaves it paused" {
   tab.click("How to play")
   wait(10s)
   expect tab.is_visible("Keep the tune") and tab.has_text(css(".help"), "A lap can’t be lost")
+  expect tab.has_text(css(".help"), "Switch on Twice through")
   tab.press("escape")
   expect not tab.is_visible("Keep the tune") and tab.is_visible("Carry on")
 }
