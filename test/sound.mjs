@@ -127,6 +127,13 @@ test("a lap at half speed has the same pitches, and only the count-in follows it
   assertReeds(sound, 24, melody[24], "v", leftHand, slowAt(54))
 })
 
+test("twice through, the tune goes straight on from its last bar to its first", async () => {
+  const arrows = bestStrokes + "^^^^^^^^^^"
+  const moves = strokes(arrows)
+  const sound = await record({ address: `${address}&times=2`, seconds: at(203), moves })
+  for (const step of range(186, 202)) assertReeds(sound, step, melody[step % 192], arrows[step])
+})
+
 test("a whole tune never clips", () => {
   assert(wholeTune.every(sample => Math.abs(sample) < 1))
 })
