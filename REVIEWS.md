@@ -1,5 +1,43 @@
 # Reviews
 
+## 2027-01-09, at 9fd19dd
+
+This review looked where the one below didn't, and above all at the sound. It found two small bugs. Neither loses stars or miscounts a dance. The code hasn't changed, so the three bugs below still stand.
+
+### What was tried
+
+All of it was on the built page in headless Chromium. Touch and high contrast were emulated, and the sound was measured and not listened to.
+
+- **The sound.** The old hand's march, polka, jig and reel were recorded whole. Every eighth note sounded, with no loud pitch that its direction doesn't offer, and nothing clipped or rang on. Dropped frames were tried too, which gave bug 1.
+- **A running audio clock.** A reload while muted and a hidden tab were both silent. The game ran at sample rates from 8 to 384 kHz, and with no Web Audio. Eight minutes of practice didn't pile up memory or audio nodes.
+- **About 11,000 random clicks, keys, touches and waits,** in four sizes of window, through dances, laps, watching, pauses and How to play. Nothing panicked or earned a star, and the bellows followed what was held, unless the focus had left the window.
+- **The browser.** Back and Forward in the middle of a dance, stars earned in between, and storage that's blocked outright. All were handled well. So were a double click on Stop watching or Stop practising, and holding straight after Play.
+- **The look.** Five screens in 17 sizes of window, with ordinary and with large text. Every button could be reached, except some dances in windows of 427 by 240 or less. High contrast gave bug 2.
+
+### Bugs
+
+**1. One slow frame can leave the sound about 90 ms behind for the rest of the dance.**
+
+Open `?dance=reel&tune=11`, and press Watch the old hand. Run at 60 frames a second, and drop four frames five seconds in, so that one frame takes 83 ms. To repeat it exactly, have a copy of test/support/recorder.mjs skip `drawFrame` when `frame` is 301 to 304.
+
+- Right: the sound is soon back in step. README.md has it as settled that it's "about 25 ms behind the game on every device", and that this is "right at 60 frames a second".
+- Seen: with no frame dropped, the recording's notes began 50 ms after their time, counted from the click. With the slow frame they came a further 41 ms late, and still did 40 seconds afterward, though no other frame was dropped. That's half of a reel's eighth note. Dropping three frames added 26 ms. It depends on the moment: of two other places in that bar, one added 40 ms and one nothing.
+- It also happens unprovoked, on a real clock. In 13 of 14 starts of that reel at 640 by 360, the typical note was set to sound 40 to 71 ms after the game had played it. In one, that stayed at about 71 ms through 15 seconds of steady frames. A device's own delay comes on top.
+- It matters to someone who plays by ear. That reel's route keeps all 212 notes when played 90 ms late, and loses nine at 100 ms, so the delay uses up nearly all the leeway.
+
+**2. In high contrast, dances that have no stars show three.**
+
+Turn on forced colors, as a Windows contrast theme does, or emulate `forced-colors: active` in Chromium. Earn three stars in the reel and none elsewhere, and choose Polka.
+
+- Right: the row of dances shows which stars have been earned.
+- Seen: Waltz, March, Jig and Reel each show the same three solid stars, white in a dark theme and black in a light one. Only the chosen dance looks different. The labels for screen readers are right.
+
+### For the owner to decide
+
+- **Pause ignores a tap while a thumb is pushing.** At 390 by 664, hold the pad and tap Pause with another finger. The dance goes on, and the same tap works once the thumb is lifted. It's worth trying on a real phone.
+- **On an upright phone, "Copied" covers the card's buttons.** At 390 by 664, copy the link and tap the middle of Play. Nothing happens until the message goes, about five seconds later.
+- **A reload can leave Play out of sight on a phone.** At 390 by 664, press Play and then open the same address again. The opening card's buttons are 75 pixels below the window, where a first visit scrolls to them.
+
 ## 2027-01-09, at fa43f75
 
 Three bugs were found, all of them rare. None loses saved stars.
