@@ -9,7 +9,11 @@ pub view Gauges(children: view()) {
   live dancers = session.performance.crowd.dancers
   live progress = session.performance.tick * 100 / session.performance.tune.ticks()
 
-  <section class="gauges" class.has-tune-buttons={session.phase is :ready | :over} aria-label="How it’s going">
+  <section
+    class="gauges"
+    class.has-tune-buttons={session.phase is :ready | :over}
+    aria-label="How it’s going"
+  >
     <hgroup>
       <h2>{session.current.title}</h2>
       <p>{subtitle()}</p>
