@@ -1,6 +1,8 @@
-import test_tabs { BrowserTab, css, open_blank_tab, wait }
+import test_tabs { BrowserTab, css, open_blank_tab, open_tab, wait }
 
-import ./driving { Earpiece, best_strokes, choose_bars, count_in, open_waltz, play }
+import ./driving {
+  Earpiece, best_strokes, catch_up, choose_bars, count_in, gauges, open_waltz, play,
+}
 
 with test_tabs, Speaker = Earpiece {}
 
@@ -42,6 +44,26 @@ test "the best strokes earn three stars" {
     == ["Played to the end", "96 of 96 notes right", "394 pints pumped"]
   expect tab.texts(css(".goals small"))[1..] == ["92 earns the star", "354 earns the star"]
   expect Speaker.make.calls.last()?.args.effect == :applause
+}
+
+test "reel no. 117's chalk marks earn three stars with every press and release 60 ms late" {
+  set_time_limit(3m)
+  lengths = [
+    4, 3, 4, 6, 7, 2, 2, 4, 4, 2, 2, 2, 2, 7, 4, 9, 11, 6, 7, 2, 2, 4, 4, 2, 2, 2, 2, 10, 2, 2, 10,
+    12, 12, 4, 4, 10, 7, 7, 9, 11, 12, 4, 4, 10, 7, 9, 2,
+  ]
+
+  tab = open_tab("/?dance=reel&tune=117")
+  tab.set_frame_rate(10)
+  tab.click("Play")
+  catch_up(tab)
+  wait(186ms * 8 + 60ms)
+  for i, length in lengths {
+    play(tab, (if i % 2 == 0 { "v" } else { "^" }).repeat(length), step: 186ms)
+  }
+
+  wait(2s)
+  expect gauges(tab)[3] == "236 of 236" and tab.is_visible("They’ll talk of it for years")
 }
 
 test "breaking the last two strokes in the middle costs the star for water" {

@@ -143,3 +143,43 @@ test "a tune is still played twice if only a more careful plan outlasts the floo
   expect not has_leeway(rehearse(greedy, gig.model.leak), :reel)
   for ms in [-60, 0, 60] { expect gig.stars(with_lag(gig, ms)) == Star.all }
 }
+
+// The player starts with nothing held, and makes each of the route's presses and releases this many
+// milliseconds late. As on the page, a tick goes the way that's held when it ends.
+fn by_hand(model: Performance, dance: Dance, ms: Int) -> Performance {
+  var performance = Performance(model.tune, model.leak), held = Direction.pull
+  for step, direction in model.tune.plan {
+    made_at = step * ticks_per_step * dance.tick_micros + ms * 1000
+    while performance.ending() is none and (performance.tick + 1) * dance.tick_micros <= made_at {
+      performance.play(held)
+    }
+
+    held = direction
+  }
+
+  while performance.ending() is none { performance.play(held) }
+  performance
+}
+
+test "a route that only just outlasts the flood earns every star with its first press late too" {
+  (dance, number, title, notes, lifted) = each(
+    (Dance.reel, 117, "The Cooper’s Dripping Boot", 236, 401),
+    (Dance.jig, 58434, "Maggie’s Floating Bonnet", 168, 443),
+  )
+
+  gig = Gig(dance, number)
+  expect gig.title == title and pints(gig.model.pumped) == lifted
+  late = by_hand(gig.model, dance, 60)
+  expect late.right_notes() == notes and gig.stars(late) == Star.all
+}
+
+test "a route that floods a late player only the second time through isn't offered twice" {
+  once = Gig(:reel, 241)
+  expect once.title == "Granny Doyle’s Sodden Kettle"
+  expect (once.model.right_notes(), pints(once.model.pumped)) == (212, 431)
+  expect once.model.depth * 100 / brim == 60
+
+  gig = once.twice_through() else return
+  late = by_hand(gig.model, :reel, 60)
+  expect late.ending() == :finished and late.right_notes() == 424
+}
