@@ -183,3 +183,23 @@ test "a route that floods a late player only the second time through isn't offer
   late = by_hand(gig.model, :reel, 60)
   expect late.ending() == :finished and late.right_notes() == 424
 }
+
+type Lag = Int where -60 <= it <= 60
+
+// Few tunes come near the brim at their own leak, so this raises it as far as the check allows.
+test "whatever passes the check of the flood can be finished by hand, up to 60 ms early or late" (
+  dance: Dance,
+  number: Number,
+  is_twice: Bool,
+  between: Lag,
+) {
+  set_time_limit(120s)
+  once = Gig(dance, number)
+  var model = (if is_twice { once.twice_through() else once } else { once }).model
+  for rise in [64, 32, 16, 8, 4, 2, 1] {
+    harder = rehearse(model.tune, model.leak + rise)
+    if harder.ending() == :finished and has_leeway(harder, dance) { model = harder }
+  }
+
+  for ms in [-60, between, 60] { expect by_hand(model, dance, ms).ending() == :finished }
+}
