@@ -3,6 +3,7 @@ import random
 
 import ./bellows { drops_per_pint, pints, ticks_per_step }
 import ./cellar { brim, starting_depth }
+import ./chart { Direction }
 import ./composer
 import ./dance { Dance }
 import ./mode { Mode }
@@ -49,17 +50,33 @@ pub type Gig {
   // It can be finished without perfect timing too.
   claim has_leeway(@model, @dance)
 
-// Whether the plan still reaches the end if every turn is a little early, or a little late.
+// Whether the plan still reaches the end if every press and release is a little early, or late.
 fn has_leeway(model: Performance, dance: Dance) -> Bool {
-  leeway = leeway_micros / dance.tick_micros
-  finishes_with_lag(model, -leeway) and finishes_with_lag(model, leeway)
+  has_leeway_in_turns(model, dance) and has_leeway_at_start(model, dance)
 }
 
-fn finishes_with_lag(model: Performance, ticks: Int) -> Bool {
+// This player takes up the first stroke during the count-in, and so begins it on time.
+fn has_leeway_in_turns(model: Performance, dance: Dance) -> Bool {
+  opening = model.tune.plan[0]
+  finishes_with_lag(model, dance, -leeway_micros, opening)
+    and finishes_with_lag(model, dance, leeway_micros, opening)
+}
+
+// This one holds nothing during the count-in, and is late with the first press too.
+fn has_leeway_at_start(model: Performance, dance: Dance) -> Bool {
+  finishes_with_lag(model, dance, leeway_micros, :pull)
+}
+
+// The bellows go the `opening` way until the player takes up the plan.
+fn finishes_with_lag(model: Performance, dance: Dance, micros: Int, opening: Direction) -> Bool {
   plan = model.tune.plan
+
+  // A turn counts for the whole of the tick that it's made in.
+  lag = micros.floor_div(dance.tick_micros)
   var trial = Performance(model.tune, model.leak)
   while trial.ending() is none {
-    trial.play(plan[((trial.tick - ticks) / ticks_per_step).clamp(0, plan.size - 1)])
+    step = (trial.tick - lag).floor_div(ticks_per_step)
+    trial.play(if step < 0 { opening } else { plan[min(step, plan.size - 1)] })
   }
 
   trial.ending() == :finished
@@ -75,10 +92,15 @@ pub fn Gig.new(dance: Dance, number: Number) -> Gig {
     leak = (brim - starting_depth + best * dance.demand / 100) / tune.ticks()
     if best < least_drops_per_step * tune.steps.size or leak <= 0 { continue }
 
-    // If a tune's long strokes all come late, even its plan may be flooded before it reaches them.
-    model = rehearse(tune, leak)
-    if model.ending() == :finished and has_leeway(model, dance) {
-      return Gig { dance, number, title, mode, notes: tune.notes(), model }
+    // If a tune's long strokes all come late, even its plan may be flooded before it reaches them,
+    // and another is drafted. But if only a late first press floods it, the leak is eased by as
+    // little as will do, since another draft would change the melody that a link names.
+    for eased in reverse 1..=leak {
+      model = rehearse(tune, eased)
+      if model.ending() != :finished or not has_leeway_in_turns(model, dance) { break }
+      if has_leeway_at_start(model, dance) {
+        return Gig { dance, number, title, mode, notes: tune.notes(), model }
+      }
     }
   }
 }

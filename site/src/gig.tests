@@ -1,5 +1,5 @@
 import ./bellows { ticks_per_step }
-import ./chart { Direction, needed_direction }
+import ./chart { needed_direction }
 import ./performance { Ending }
 
 fn play_through(gig: Gig, choose: fn(Performance) -> Direction) -> Performance {
@@ -171,6 +171,22 @@ test "a route that only just outlasts the flood earns every star with its first 
   expect gig.title == title and pints(gig.model.pumped) == lifted
   late = by_hand(gig.model, dance, 60)
   expect late.right_notes() == notes and gig.stars(late) == Star.all
+}
+
+test "a leak is eased by as little as will do, and stays eased twice through" {
+  (dance, number, usual) =
+    each((Dance.reel, 117, 100), (Dance.jig, 58434, 131), (Dance.polka, 98584, 86))
+  gig = Gig(dance, number)
+  expect gig.model.leak < usual and by_hand(gig.model, dance, 60).ending() == :finished
+  expect by_hand(rehearse(gig.model.tune, gig.model.leak + 1), dance, 60).ending() == :flooded
+  if gig.twice_through() is some(longer) {
+    expect longer.model.leak == gig.model.leak
+    expect by_hand(longer.model, dance, 60).ending() == :finished
+  }
+}
+
+test "reel no. 8712 and the four like it play once, since the old hand tries only two routes" {
+  expect Gig(:reel, each(8712, 17404, 68663, 71691, 93589)).twice_through() is none
 }
 
 test "a route that floods a late player only the second time through isn't offered twice" {
