@@ -2,62 +2,27 @@
 // an audio context that renders to memory, and frames that follow that context's clock. So the
 // sound doesn't depend on how fast or how busy the machine is.
 import { runInPage } from "./chromium.mjs"
+import { installFrames } from "./frames.mjs"
 
 export const sampleRate = 48_000
 
 // Each move is `{ at, click }`, `{ at, keydown }` or `{ at, keyup }`, in seconds after the start. That's
 // Play, unless `practice` has a value for each field in the choice of bars.
 export async function record({ address, seconds, moves = [], frameRate = 60, practice }) {
-  const setup = `(${installRecorder})(${sampleRate}, ${seconds}, ${frameRate})`
+  const setup = `(${installRecorder})((${installFrames})(), ${sampleRate}, ${seconds}, ${frameRate})`
   const call = `record(...${JSON.stringify([moves.toSorted((a, b) => a.at - b.at), practice])})`
   const base64 = await runInPage(process.env.SITE, address, setup, call)
   return new Float32Array(new Uint8Array(Buffer.from(base64, "base64")).buffer)
 }
 
 // This runs in the page, so it can't use anything else in this file.
-function installRecorder(sampleRate, seconds, frameRate) {
+function installRecorder(frames, sampleRate, seconds, frameRate) {
+  const { setTime, settle, drawFrame, button, make } = frames
   const context = new OfflineAudioContext(1, Math.ceil(seconds * sampleRate), sampleRate)
   const render = context.resume.bind(context)
   context.resume = async () => {}
   window.AudioContext = function () {
     return context
-  }
-
-  let now = 0
-  let lastRequest = 0
-  const requests = new Map()
-  performance.now = () => now * 1000
-  window.cancelAnimationFrame = request => requests.delete(request)
-  window.requestAnimationFrame = callback => {
-    requests.set(++lastRequest, callback)
-    return lastRequest
-  }
-
-  const settle = () => scheduler.postTask(() => {}, { priority: "background" })
-
-  async function drawFrame() {
-    const callbacks = [...requests.values()]
-    requests.clear()
-    for (const callback of callbacks) callback(now * 1000)
-    await settle()
-  }
-
-  function button(name) {
-    const buttons = [...document.querySelectorAll("button")]
-    return buttons.find(it => (it.ariaLabel ?? it.textContent) === name)
-  }
-
-  async function make({ at, click, keydown, keyup }) {
-    if (click) {
-      button(click).click()
-    } else {
-      const key = keydown ?? keyup
-      const event = new KeyboardEvent(keydown ? "keydown" : "keyup", { key, bubbles: true })
-      Object.defineProperty(event, "timeStamp", { value: at * 1000 })
-      document.querySelector("main").dispatchEvent(event)
-    }
-
-    await settle()
   }
 
   async function startPractising(values) {
@@ -82,7 +47,8 @@ function installRecorder(sampleRate, seconds, frameRate) {
     let rendered
     for (let frame = 1; frame / frameRate < seconds - 0.01; frame++) {
       await drawFrame()
-      now = frame / frameRate
+      const now = frame / frameRate
+      setTime(now)
       const reached = context.suspend(now)
       if (rendered) render()
       else rendered = context.startRendering()
