@@ -23,3 +23,64 @@ test("three seconds after four dropped frames, every note begins when it would h
     if (start >= 8) assertWithin10Ms(notes[i].start, start, `note ${i}`)
   })
 })
+
+// When the game plays each note: a tick into its step, after a count-in of eight steps.
+const step = 0.186
+const playedAt = steady.notes.map(({ start }) => Math.floor(start / step) * step + step / 60)
+
+// Every note has to sound once, in its turn, and for long enough to be heard. Unless there's been
+// trouble in the last two seconds, it has to be 25 ms behind the game. From `freeze.at` on, the game
+// is itself `freeze.lost` seconds late.
+async function assertKeepsTime(troubles, freeze = { at: 0, lost: 0 }) {
+  const { dropped = [], audioStart = 0 } = troubles
+  const { notes, gauges } = await watch(troubles)
+  assert.deepEqual(gauges, steady.gauges)
+  assert.deepEqual(notes.map(it => it.hertz), steady.notes.map(it => it.hertz))
+
+  const times = [0, audioStart, ...dropped.map(frame => (frame + 1) / frameRate)]
+  notes.forEach(({ start, end }, i) => {
+    const due = playedAt[i] + (playedAt[i] > freeze.at ? freeze.lost : 0)
+    if (due < audioStart) return
+    assert(end - start > 0.06, `note ${i} lasts only ${end - start} s`)
+    assert(end <= (notes[i + 1]?.start ?? end), `note ${i} runs into the next`)
+    if (times.some(time => time - 0.3 < due && due < time + 2)) return
+    assertWithin10Ms(start, due + 0.025, `note ${i}`)
+  })
+}
+
+test("with steady frames, the sound is 25 ms behind the game", () => assertKeepsTime({}))
+
+test("it's back to that within two seconds, wherever in a bar four frames are dropped", async () => {
+  // A bar has 89 frames. Each dance tries fifteen of them, two bars apart.
+  for (const first of [0, 15, 30, 45, 60, 75]) {
+    const places = range(0, 15).map(i => Math.round((5 + 16 * step * i) * frameRate) + first + i)
+    await assertKeepsTime({ dropped: places.flatMap(frame => range(frame, frame + 4)) })
+  }
+})
+
+test("it's back to that after any slow start or ragged frames, whatever the buffer", async () => {
+  // Park and Miller's generator, so that a failure repeats.
+  let seed = 20270109
+  const below = limit => (seed = (seed * 48271) % 2147483647) % limit
+  for (const buffer of [0.003, 0.003, 0.005, 0.005, 0.01, 0.01]) {
+    const dropped = []
+    for (let frame = 1; frame < 48 * frameRate; frame += below(3) ? 1 + below(4) : 150 + below(90)) {
+      // The game keeps going through this many, and waits if there are more.
+      const count = 1 + below(13)
+      dropped.push(...range(frame, (frame += count)))
+    }
+
+    await assertKeepsTime({ dropped, buffer, audioStart: below(1400) / 1000 })
+  }
+})
+
+test("it's back to that when the audio starts long after the dance", async () => {
+  await assertKeepsTime({ audioStart: 10 })
+})
+
+test("it's back to that after a freeze, even if a key was pressed in the middle of it", async () => {
+  // The game plays the quarter of a second before the freeze ends, and that before each key.
+  const dropped = range(5 * frameRate + 1, 6 * frameRate)
+  await assertKeepsTime({ dropped }, { at: 5, lost: 0.75 })
+  await assertKeepsTime({ dropped, moves: [{ at: 5.25, keyup: " " }] }, { at: 5, lost: 0.5 })
+})
