@@ -50,7 +50,12 @@ async function assertKeepsTime(troubles, freeze = { at: 0, lost: 0 }) {
 
 test("with steady frames, the sound is 25 ms behind the game", () => assertKeepsTime({}))
 
-test("it's back to that within two seconds, wherever in a bar four frames are dropped", async () => {
+test("with steady frames, the rhythm is exactly even", () => {
+  const delays = steady.notes.map(({ start }, i) => start - playedAt[i])
+  assert(Math.max(...delays) - Math.min(...delays) < 1e-6)
+})
+
+test("it's back in step within two seconds, wherever in a bar four frames are dropped", async () => {
   // A bar has 89 frames. Each dance tries fifteen of them, two bars apart.
   for (const first of [0, 15, 30, 45, 60, 75]) {
     const places = range(0, 15).map(i => Math.round((5 + 16 * step * i) * frameRate) + first + i)
@@ -58,7 +63,7 @@ test("it's back to that within two seconds, wherever in a bar four frames are dr
   }
 })
 
-test("it's back to that after any slow start or ragged frames, whatever the buffer", async () => {
+test("it's back in step after any slow start or ragged frames, whatever the buffer", async () => {
   // Park and Miller's generator, so that a failure repeats.
   let seed = 20270109
   const below = limit => (seed = (seed * 48271) % 2147483647) % limit
@@ -74,11 +79,11 @@ test("it's back to that after any slow start or ragged frames, whatever the buff
   }
 })
 
-test("it's back to that when the audio starts long after the dance", async () => {
+test("it's back in step when the audio starts long after the dance", async () => {
   await assertKeepsTime({ audioStart: 10 })
 })
 
-test("it's back to that after a freeze, even if a key was pressed in the middle of it", async () => {
+test("it's back in step after a freeze, even if a key was pressed in the middle of it", async () => {
   // The game plays the quarter of a second before the freeze ends, and that before each key.
   const dropped = range(5 * frameRate + 1, 6 * frameRate)
   await assertKeepsTime({ dropped }, { at: 5, lost: 0.75 })

@@ -4,12 +4,8 @@ import random
 
 import ./wiring { Rig }
 import ./speaker { Effect, Hand, Speaker }
+import ./timing { Cue, cue }
 import ./voicing { hertz }
-
-// A tick is worked out a little after its time, at the next frame. Playing everything this many
-// seconds late keeps the rhythm even.
-const lead = 0.025
-const longest_lead = 0.09
 
 // A melody note has two reeds, which are tuned this many cents either side of it so that they beat.
 const tremolo_cents = 6.0
@@ -19,9 +15,7 @@ data Voice { hand: Hand, envelope: GainNode, reeds: List<OscillatorNode> }
 var rig: Rig? = none
 var volume = 1.0
 var voices: List<Voice> = []
-
-// What to add to a time on the frames' clock, in seconds, to get one on the audio clock.
-var clock_offset = 0.0
+var last_cue: Cue? = none
 
 pub data Synth {}
 
@@ -46,12 +40,10 @@ action wake_rig() {
 }
 
 fn audio_time(context: AudioContext, time: F64) -> F64 {
-  now = context.current_time
-  if not (now <= time / 1000.0 + @clock_offset <= now + longest_lead) {
-    @clock_offset = now + lead - time / 1000.0
-  }
-
-  time / 1000.0 + @clock_offset
+  now = Cue { game: window.performance.now() / 1000.0, audio: context.current_time }
+  next = cue(time / 1000.0, now, @last_cue)
+  @last_cue = next
+  next.audio
 }
 
 fn change_reeds(hand: Hand, reeds: [Int], time: F64) {
