@@ -11,7 +11,12 @@ const timeLimitMs = 240_000
 const contentTypes = { ".html": "text/html", ".js": "text/javascript", ".svg": "image/svg+xml" }
 
 // Runs `setup` before the page's own script, and returns the value of `expression` once it's loaded.
-export async function runInPage(site, address, setup, expression) {
+export function runInPage(site, address, setup, expression) {
+  return withPage(site, address, setup, page => page.evaluate(expression))
+}
+
+// The same, for `steps` that evaluate several things, or send commands of the DevTools protocol.
+export async function withPage(site, address, setup, steps) {
   const program = findChromium()
   const profile = await mkdtemp(join(tmpdir(), "bilge-"))
   const server = await serve(site)
@@ -26,10 +31,14 @@ export async function runInPage(site, address, setup, expression) {
     const url = `http://127.0.0.1:${server.address().port}${address}`
     await Promise.all([next("Page.frameNavigated"), send("Page.navigate", { url }, sessionId)])
 
-    const request = { expression, awaitPromise: true, returnByValue: true }
-    const { result, exceptionDetails } = await send("Runtime.evaluate", request, sessionId)
-    if (exceptionDetails) throw new Error(result.description)
-    return result.value
+    async function evaluate(expression) {
+      const request = { expression, awaitPromise: true, returnByValue: true }
+      const { result, exceptionDetails } = await send("Runtime.evaluate", request, sessionId)
+      if (exceptionDetails) throw new Error(result.description)
+      return result.value
+    }
+
+    return await steps({ evaluate, send: (method, params) => send(method, params, sessionId) })
   } finally {
     chromium.kill()
     await closed
