@@ -3,6 +3,7 @@
 import assert from "node:assert/strict"
 import { test } from "node:test"
 
+import { dice } from "./support/dice.mjs"
 import { play } from "./support/player.mjs"
 
 const waltz = "/?dance=waltz&tune=5"
@@ -55,4 +56,85 @@ test("letting go of the left button pulls at once, with the right still down", (
     assert(await player.isPushing())
     await player.mouseUp("left")
     assert(!(await player.isPushing()))
+  }))
+
+const holders = {
+  "Space": [player => player.keyDown("Space"), player => player.keyUp("Space")],
+  "the down arrow": [player => player.keyDown("ArrowDown"), player => player.keyUp("ArrowDown")],
+  "the mouse": [
+    player => player.moveTo(".score").then(() => player.mouseDown()),
+    player => player.mouseUp(),
+  ],
+}
+
+const listKeys = "Space Enter F4 Alt+ArrowDown Alt+ArrowUp ArrowDown ArrowUp End Shift+Tab".split(" ")
+
+for (const [holder, [hold, letGo]] of Object.entries(holders)) {
+  test(`whatever is done to a list, ${holder} pushes just while it's held`, () =>
+    play(waltz, async player => {
+      await startPractising(player)
+      for (const use of ["click", "tap", ...listKeys]) {
+        // What's being held can't be used on the list too.
+        if (use.endsWith({ "the mouse": "click", "the down arrow": "ArrowDown" }[holder] ?? holder)) continue
+        await hold(player)
+        await player.press("Escape", "Shift+Tab")
+        await (use in player ? player[use](speedList) : player.press(use))
+        await player.drawn()
+
+        const isOpen = await player.has("select:open")
+        if (isOpen) {
+          await letGo(player)
+          if (await player.has("select:open")) await player.press("Enter")
+        }
+
+        await player.press("Escape")
+        await player.waitFor(".is-playing")
+        assert.equal(await player.isPushing(), !isOpen, `after ${use}`)
+        if (!isOpen) await letGo(player)
+      }
+    }))
+}
+
+// A headless Chromium opens no menu, so this leaves out the release that one would take.
+test("wherever the browser's menu is opened, a key that's let go in it doesn't push", () =>
+  play(waltz, async player => {
+    await startPractising(player)
+    for (const place of [".stage", ".gauges dl", ".notice h2", "h1"]) {
+      await pauseHolding(player, "Space")
+      await player.click(place, "right")
+      await carryOn(player)
+      assert(!(await player.isPushing()), `after a menu on ${place}`)
+    }
+  }))
+
+test("whatever the mouse's buttons do, and wherever, it pushes just while the left holds on", () =>
+  play(waltz, async player => {
+    await startPractising(player)
+    const below = dice()
+    const held = new Set()
+    const history = []
+    let place = ".stage"
+    let isGripping = false
+    await player.moveTo(place)
+    for (let count = 0; count < 200; count++) {
+      const move = ["left", "left", "right", "middle", ".stage", ".score", "h1"][below(7)]
+
+      // The browser's menu would open there.
+      const isOutside = place === "h1"
+      if (isOutside && !held.has(move) && (move === "right" || held.size > 0)) {
+        await player.moveTo((place = ".stage"))
+      } else if (!["left", "right", "middle"].includes(move)) {
+        await player.moveTo((place = move))
+      } else if (held.delete(move)) {
+        await player.mouseUp(move)
+        if (move === "left") isGripping = false
+      } else {
+        held.add(move)
+        await player.mouseDown(move)
+        if (move === "left") isGripping = !isOutside
+      }
+
+      history.push(`${[...held].join("+") || "nothing"} on ${place}`)
+      assert.equal(await player.isPushing(), isGripping, history.slice(-5).join(", then "))
+    }
   }))

@@ -3,6 +3,7 @@
 import assert from "node:assert/strict"
 import { test } from "node:test"
 
+import { dice } from "./support/dice.mjs"
 import { range } from "./support/ear.mjs"
 import { frameRate, timeNotes } from "./support/stopwatch.mjs"
 
@@ -64,9 +65,7 @@ test("it's back in step within two seconds, wherever in a bar four frames are dr
 })
 
 test("it's back in step after any slow start or ragged frames, whatever the buffer", async () => {
-  // Park and Miller's generator, so that a failure repeats.
-  let seed = 20270109
-  const below = limit => (seed = (seed * 48271) % 2147483647) % limit
+  const below = dice()
   for (const buffer of [0.003, 0.003, 0.005, 0.005, 0.01, 0.01]) {
     const dropped = []
     for (let frame = 1; frame < 48 * frameRate; frame += below(3) ? 1 + below(4) : 150 + below(90)) {

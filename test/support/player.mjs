@@ -11,6 +11,8 @@ const keys = {
   Tab: { key: "Tab", windowsVirtualKeyCode: 9 },
   ArrowUp: { key: "ArrowUp", windowsVirtualKeyCode: 38 },
   ArrowDown: { key: "ArrowDown", windowsVirtualKeyCode: 40 },
+  PageDown: { key: "PageDown", windowsVirtualKeyCode: 34 },
+  End: { key: "End", windowsVirtualKeyCode: 35 },
   F4: { key: "F4", windowsVirtualKeyCode: 115 },
 }
 
@@ -106,5 +108,11 @@ class Player {
     await this.moveTo(target)
     await this.mouseDown(button)
     await this.mouseUp(button)
+  }
+
+  async tap(target) {
+    const touchPoints = [await this.middleOf(target)]
+    await this.page.send("Input.dispatchTouchEvent", { type: "touchStart", touchPoints })
+    await this.page.send("Input.dispatchTouchEvent", { type: "touchEnd", touchPoints: [] })
   }
 }
