@@ -95,6 +95,16 @@ for (const [holder, [hold, letGo]] of Object.entries(holders)) {
     }))
 }
 
+test("on a Mac, where an arrow alone opens a list, that lets go too", () =>
+  play(waltz, async player => {
+    await player.page.evaluate(`void Object.defineProperty(navigator, "platform", { value: "MacIntel" })`)
+    await startPractising(player)
+    await pauseHolding(player, "Space")
+    await player.press("Shift+Tab", "ArrowUp")
+    await carryOn(player)
+    assert(!(await player.isPushing()))
+  }))
+
 // A headless Chromium opens no menu, so this leaves out the release that one would take.
 test("wherever the browser's menu is opened, a key that's let go in it doesn't push", () =>
   play(waltz, async player => {

@@ -28,6 +28,7 @@ claim never uses Speaker.press except [band.follow, band.hush]
 view Page() {
   <main
     class="game dark is-{session.phase.name}"
+    on.mount={controls.watch_for_lost_grips()}
     on.keydown={controls.key_down(event)}
     on.keyup={controls.key_up(event)}
   >

@@ -1,4 +1,5 @@
 // The fields that say what to practise.
+import ./controls
 import ./passage { Bars }
 import ./practice { Practice, Speed }
 import ./session
@@ -24,7 +25,12 @@ pub view Chooser(practice: Practice) {
     />
     <label>
       "Speed"
-      <select value={practice.speed} on.change={session.choose_practice(@bars, value)}>
+      <select
+        value={practice.speed}
+        on.change={session.choose_practice(@bars, value)}
+        on.pointerdown={controls.press_list(event)}
+        on.keydown={controls.key_in_list(event)}
+      >
         for speed in Speed.all { <option value={speed.name}>"{speed.percent}%"</option> }
       </select>
     </label>
@@ -34,7 +40,12 @@ pub view Chooser(practice: Practice) {
 view BarField(name: Str, lowest: Int, bar: Int, on.choose: Int) {
   <label>
     {name}
-    <select value={bar} on.change={on.choose(value)}>
+    <select
+      value={bar}
+      on.change={on.choose(value)}
+      on.pointerdown={controls.press_list(event)}
+      on.keydown={controls.key_in_list(event)}
+    >
       for choice in lowest..=session.current.bar_count() {
         <option value="{choice}">"{choice}"</option>
       }

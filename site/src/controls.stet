@@ -1,4 +1,6 @@
 // Turns keys and pointers into grips on the bellows.
+import browser
+
 import ./session
 
 fn is_bellows_key(event: KeyEvent) -> Bool { event.key == " " or event.key == "ArrowDown" }
@@ -30,23 +32,61 @@ pub fn key_up(event: KeyEvent) {
   session.let_go(:key(event.key), event.time_stamp)
 }
 
-pub fn pointer_down(event: PointerEvent) {
+fn opens_list(event: KeyEvent) -> Bool {
+  match event.key {
+    " " | "Enter" | "F4" => true
+    "ArrowDown" | "ArrowUp" => event.alt or navigator.platform.starts_with("Mac")
+    else => false
+  }
+}
+
+// A list takes the input while it's open, and the page isn't told when that is.
+pub fn press_list(event: PointerEvent) { session.let_go_of_all(event.time_stamp) }
+
+pub fn key_in_list(event: KeyEvent) {
+  if opens_list(event) { session.let_go_of_all(event.time_stamp) }
+}
+
+// A pointer goes down with its first button and up with its last. Any button that's pressed or let
+// go in between is reported as a move.
+fn is_main_button_down(event: browser.PointerEvent) -> Bool { (event.buttons & 1) == 1 }
+
+fn pointer_down(event: PointerEvent) {
   if event.button == 0 { session.hold(:pointer(event.id), event.time_stamp) }
 }
 
-pub fn pointer_up(event: PointerEvent) { session.let_go(:pointer(event.id), event.time_stamp) }
+fn pointer_move(event: PointerEvent) {
+  if event.button != 0 { return }
+  raw = browser.event_of(event.handle)?.as<browser.PointerEvent>() else return
+  if is_main_button_down(raw) { pointer_down(event) } else { pointer_up(event) }
+}
+
+fn pointer_up(event: PointerEvent) { session.let_go(:pointer(event.id), event.time_stamp) }
+
+// A surface may lose track of a mouse that has had two buttons down, and a menu can open anywhere.
+pub fn watch_for_lost_grips() {
+  window.on_pointermove(event => let_go_if_released(event))
+  window.on_pointerup(event => let_go_if_released(event))
+  window.on_contextmenu(event => {
+    if not event.default_prevented { session.let_go_of_all(window.performance.now()) }
+  })
+}
+
+fn let_go_if_released(event: browser.PointerEvent) {
+  if event.button == 0 and not is_main_button_down(event) {
+    session.let_go(:pointer(event.pointer_id), window.performance.now())
+  }
+}
 
 // The pointer works the bellows anywhere on this.
 pub view Surface(children: view(), ...div) {
   <div
     ...
     on.pointerdown={pointer_down(event)}
-    on.pointermove={}
+    on.pointermove={pointer_move(event)}
     on.pointerup={pointer_up(event)}
     on.pointercancel={pointer_up(event)}
-    on.contextmenu={
-      if session.phase == :playing { event.prevent_default() } else { session.step_away() }
-    }
+    on.contextmenu={if session.phase == :playing { event.prevent_default() }}
   >
     children()
   </div>

@@ -181,12 +181,6 @@ pub fn pause() {
   @phase = :paused
 }
 
-// For when another window or the browser's menu takes the input. A release there is never reported.
-pub fn step_away() {
-  pause()
-  @grips = []
-}
-
 pub fn resume() {
   Speaker.wake()
   @ticked_at = none
@@ -204,6 +198,12 @@ pub fn let_go(grip: Grip, time: F64) {
   @grips.retain(other => other != grip)
 }
 
+// For when an open list or the browser's menu takes the input. A release there is never reported.
+pub fn let_go_of_all(time: F64) {
+  catch_up(time)
+  @grips = []
+}
+
 task keep_time {
   run while @phase == :playing
 
@@ -218,10 +218,12 @@ task show_result {
   @phase = :over
 }
 
+// A release in another window is never reported.
 task pause_when_away {
   loop {
     await Window.wait_for(["blur", "visibilitychange"])
-    step_away()
+    pause()
+    @grips = []
   }
 }
 

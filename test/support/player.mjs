@@ -11,7 +11,6 @@ const keys = {
   Tab: { key: "Tab", windowsVirtualKeyCode: 9 },
   ArrowUp: { key: "ArrowUp", windowsVirtualKeyCode: 38 },
   ArrowDown: { key: "ArrowDown", windowsVirtualKeyCode: 40 },
-  PageDown: { key: "PageDown", windowsVirtualKeyCode: 34 },
   End: { key: "End", windowsVirtualKeyCode: 35 },
   F4: { key: "F4", windowsVirtualKeyCode: 115 },
 }
@@ -19,8 +18,8 @@ const keys = {
 const modifierBits = { Alt: 1, Shift: 8 }
 const buttonBits = { left: 1, right: 2, middle: 4 }
 
-export function play(address, steps, setup = "") {
-  return withPage(process.env.SITE, address, setup, async page => {
+export function play(address, steps) {
+  return withPage(process.env.SITE, address, "", async page => {
     const size = { width: 1280, height: 800, deviceScaleFactor: 1, mobile: false }
     await page.send("Emulation.setDeviceMetricsOverride", size)
     const player = new Player(page)
