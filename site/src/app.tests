@@ -1,4 +1,4 @@
-import test_tabs { BrowserTab, css, open_blank_tab, open_tab, wait }
+import test_tabs { BrowserTab, becomes_true, css, open_blank_tab, open_tab, wait }
 
 import ./driving {
   Earpiece, best_strokes, catch_up, choose_bars, count_in, gauges, open_waltz, play,
@@ -146,6 +146,22 @@ test "a phone on its side, under its address bar, shows where the bellows shut" 
   tab.click("Play")
   roll = tab.bounding_box(css(".roll"))
   expect roll.y + roll.height <= 304.0
+}
+
+test "lifting a thumb that was on the pad when the result came up leaves the result alone" {
+  set_time_limit(3m)
+  tab = open_phone(390, 664, address: "/?dance=waltz&tune=5")
+  tab.tap("Play")
+  pad = tab.bounding_box(css(".legend"))
+  tab.finger_down(css(".legend"), pad.width * each(0.15, 0.5, 0.85), pad.height - 12.0)
+  expect becomes_true(20s, () => tab.is_visible("The last dancer went home"))
+  tab.finger_up()
+  wait(1s)
+  expect tab.is_visible("The last dancer went home") and tab.is_visible(css(".review"))
+  expect gauges(tab)[2..] == ["8", "2 of 10"] and tab.is_visible("Practise")
+
+  tab.tap("Play it again")
+  expect tab.count(css(".is-playing")) == 1 and gauges(tab)[3] == "0 of 0"
 }
 
 const upright_phones: List<(Int, Int)> = [(320, 480), (360, 560), (390, 664), (430, 740)]
