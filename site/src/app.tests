@@ -1,7 +1,7 @@
-import test_tabs { BrowserTab, becomes_true, css, open_blank_tab, open_tab, wait }
+import test_tabs { BrowserTab, becomes_true, css, open_tab, wait }
 
 import ./driving {
-  Earpiece, best_strokes, catch_up, choose_bars, count_in, gauges, open_waltz, play,
+  Earpiece, best_strokes, catch_up, choose_bars, count_in, gauges, open_phone, open_waltz, play,
 }
 
 with test_tabs, Speaker = Earpiece {}
@@ -130,15 +130,6 @@ test "on a laptop, the opening card leaves room for the roll's bar numbers" {
   tab = open_waltz()
   tab.resize(1366, 768)
   expect tab.bounding_box(css(".game")).height <= 768.0
-}
-
-fn open_phone(width: Int, height: Int, address: Str = "/") -> BrowserTab {
-  tab = open_blank_tab()
-  tab.add_touch_screen()
-  tab.resize(width, height)
-  tab.visit(address)
-  tab.set_frame_rate(10)
-  tab
 }
 
 test "a phone on its side, under its address bar, shows where the bellows shut" {

@@ -1,5 +1,5 @@
 // Helpers for playing the page.
-import test_tabs { BrowserTab, css, open_tab, wait }
+import test_tabs { BrowserTab, css, open_blank_tab, open_tab, wait }
 
 import ./speaker { Effect, Hand, Speaker }
 
@@ -20,6 +20,15 @@ pub Earpiece is Speaker {
 //     needs   .. ^ . ^^  ^^^ ^  .. ^^ .. ^  . .. vv
 pub fn open_waltz() -> BrowserTab {
   tab = open_tab("/?dance=waltz&tune=2")
+  tab.set_frame_rate(10)
+  tab
+}
+
+pub fn open_phone(width: Int, height: Int, address: Str = "/") -> BrowserTab {
+  tab = open_blank_tab()
+  tab.add_touch_screen()
+  tab.resize(width, height)
+  tab.visit(address)
   tab.set_frame_rate(10)
   tab
 }
