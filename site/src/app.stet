@@ -18,6 +18,7 @@ import ./scene { Scene }
 import ./session
 import ./speaker { Speaker }
 import ./synth { Synth }
+import ./touches
 
 with Speaker = Synth {}
 
@@ -28,7 +29,10 @@ claim never uses Speaker.press except [band.follow, band.hush]
 view Page() {
   <main
     class="game dark is-{session.phase.name}"
-    on.mount={controls.watch_for_lost_grips()}
+    on.mount={
+      controls.watch_for_lost_grips()
+      touches.ignore_stale_taps()
+    }
     on.keydown={controls.key_down(event)}
     on.keyup={controls.key_up(event)}
   >

@@ -7,6 +7,7 @@ import ./gig { Star }
 import ./performance { Ending }
 import ./practice { Practice }
 import ./session
+import ./touches
 
 pub view Card() {
   if session.practice is some(practice) and session.player == :you and session.phase != :playing {
@@ -26,8 +27,12 @@ view DanceCard() {
   }
 }
 
+view Notice(children: view(), ...section) {
+  <section class="notice" ... on.mount={touches.note_new_card()}>children()</section>
+}
+
 view Welcome() {
-  <section class="notice welcome">
+  <Notice class="welcome">
     <h2>"The tide is in, and the dance must go on"</h2>
     <p role="status" class.once-only={session.is_once_only}>
       if session.is_once_only {
@@ -53,15 +58,15 @@ view Welcome() {
       <PractiseButton/>
       <WatchButton/>
     </footer>
-  </section>
+  </Notice>
 }
 
 view Paused() {
-  <section class="notice">
+  <Notice>
     <h2>"Taking a breather"</h2>
     <p>"Even the sea is waiting. You’ll be counted back in."</p>
     <footer><PauseButtons/></footer>
-  </section>
+  </Notice>
 }
 
 view PauseButtons() {
@@ -80,7 +85,7 @@ view PractiseButton() {
 view PracticeCard(practice: Practice) {
   live is_paused = session.phase == :paused
 
-  <section class="notice practice" aria-label="Practice">
+  <Notice class="practice" aria-label="Practice">
     <h2>
       if @is_paused {
         "Taking a breather in lap {practice.lap}"
@@ -100,11 +105,11 @@ view PracticeCard(practice: Practice) {
       <button on.click={session.watch_lap()}>"Watch the old hand"</button>
       <button on.click={session.stop()}>"Stop practising"</button>
     </footer>
-  </section>
+  </Notice>
 }
 
 view Lesson() {
-  <section class="notice">
+  <Notice>
     <h2>"That’s how it’s done"</h2>
     <p>
       "Switch on the chalk marks to have that route drawn for you. The old hand keeps clear of the limits, so a bolder player may pump more."
@@ -112,7 +117,7 @@ view Lesson() {
     <footer>
       <button class="primary" autofocus on.click={session.start()}>"Your turn"</button>
     </footer>
-  </section>
+  </Notice>
 }
 
 table headline(ending: Ending, stars: Int) -> Str {
@@ -132,7 +137,7 @@ table advice(ending: Ending) -> Str {
 view Result(ending: Ending) {
   live stars = session.current.stars(session.performance)
 
-  <section class="notice" aria-label="Result">
+  <Notice aria-label="Result">
     <h2 role="status">{headline(ending, @stars.size)}</h2>
     if ending == :finished {
       <ul class="goals">
@@ -153,7 +158,7 @@ view Result(ending: Ending) {
       }
       <PractiseButton/>
     </footer>
-  </section>
+  </Notice>
 }
 
 view Goal(star: Star, is_earned: Bool) {

@@ -35,7 +35,7 @@ test "a touch that began before a card came up presses nothing that has come und
   arrival = each(Arrival.all)
   rehearsal = arrival.lead_up(width, height)
   arrival.bring_card(rehearsal)
-  controls = rehearsal.bounding_boxes(css(".notice :is(button, select), .actions button"))
+  controls = rehearsal.bounding_boxes(css(":is(.notice, .actions) :is(button, select):enabled"))
   rehearsal.close()
 
   for control in controls {
