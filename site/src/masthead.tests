@@ -52,6 +52,13 @@ test "stars outlast a reload and a worse try, and lead on to the next dance" {
   expect tab.is_visible("Play") and tab.address() == "/?dance=march&tune=105"
 }
 
+test "in the row of dances, an earned star is solid and any other is hollow" {
+  tab = open_waltz()
+  tab.store(:local, "bilge-accordion.record", `{"stars":{"reel":3,"march":1}}`)
+  tab.click(css("[role=tab]", showing: "Polka"))
+  expect tab.texts(css(".stars")) == ["☆☆☆", "★☆☆", "☆☆☆", "☆☆☆", "★★★"]
+}
+
 test "opening the rules pauses the dance, and closing them leaves it paused" {
   tab = open_waltz()
   count_in(tab)
