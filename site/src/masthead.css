@@ -21,8 +21,13 @@ h1 { margin: 0; color: var(--gold); font-size: clamp(1.15rem, 2vw, 1.55rem); whi
 }
 .tools { display: flex; justify-content: end; gap: 0.25rem; }
 
-.stars { color: #4b5b72; font-size: 0.75rem; letter-spacing: 0.08em; }
+.stars { color: #7b8ba3; font-size: 0.75rem; letter-spacing: 0.08em; }
 .stars b { color: var(--gold); font-weight: inherit; }
+
+/* The chosen dance's tab has the theme's highlight, and doesn't force the colors inside it. */
+@media (forced-colors: active) {
+  .stars, .stars b { color: inherit; }
+}
 
 @media (width < 52rem) and (orientation: portrait) {
   .masthead { grid-template-columns: 1fr auto; padding-top: 0.3rem; }

@@ -56,6 +56,6 @@ view DanceLabel(dance: Dance) {
   <span>{dance.title}</span>
   <span class="stars" role="img" aria-label="{@stars} of 3 stars">
     <b>{"★".repeat(@stars)}</b>
-    {"★".repeat(3 - @stars)}
+    {"☆".repeat(3 - @stars)}
   </span>
 }
