@@ -95,14 +95,16 @@ for (const [holder, [hold, letGo]] of Object.entries(holders)) {
     }))
 }
 
-test("on a Mac, where an arrow alone opens a list, that lets go too", () =>
+test("on a Mac, an arrow in a list lets go, and so does Command, since both hide a release", () =>
   play(waltz, async player => {
-    await player.page.evaluate(`void Object.defineProperty(navigator, "platform", { value: "MacIntel" })`)
+    await player.page.evaluate(`void Object.defineProperty(navigator, "platform", { value: "Mac" })`)
     await startPractising(player)
-    await pauseHolding(player, "Space")
-    await player.press("Shift+Tab", "ArrowUp")
-    await carryOn(player)
-    assert(!(await player.isPushing()))
+    for (const keys of [["Shift+Tab", "ArrowUp"], ["Meta"]]) {
+      await pauseHolding(player, "Space")
+      await player.press(...keys)
+      await carryOn(player)
+      assert(!(await player.isPushing()), `after ${keys}`)
+    }
   }))
 
 // A headless Chromium opens no menu, so this leaves out the release that one would take.

@@ -5,6 +5,7 @@ import ./session
 
 fn is_bellows_key(event: KeyEvent) -> Bool { event.key == " " or event.key == "ArrowDown" }
 fn is_shortcut(event: KeyEvent) -> Bool { event.ctrl or event.meta or event.alt }
+fn is_on_mac() -> Bool { navigator.platform.starts_with("Mac") }
 
 pub fn hold_key(event: KeyEvent) {
   if is_bellows_key(event) and not is_shortcut(event) {
@@ -13,6 +14,8 @@ pub fn hold_key(event: KeyEvent) {
 }
 
 pub fn key_down(event: KeyEvent) {
+  // A Mac doesn't report a key that's let go while Command is down.
+  if event.key == "Meta" and is_on_mac() { session.let_go_of_all(event.time_stamp) }
   if is_shortcut(event) { return }
   if is_bellows_key(event) {
     // A list of bars needs these keys itself, and once it's open their release isn't reported.
@@ -35,7 +38,7 @@ pub fn key_up(event: KeyEvent) {
 fn opens_list(event: KeyEvent) -> Bool {
   match event.key {
     " " | "Enter" | "F4" => true
-    "ArrowDown" | "ArrowUp" => event.alt or navigator.platform.starts_with("Mac")
+    "ArrowDown" | "ArrowUp" => event.alt or is_on_mac()
     else => false
   }
 }

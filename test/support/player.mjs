@@ -12,6 +12,7 @@ const keys = {
   ArrowUp: { key: "ArrowUp", windowsVirtualKeyCode: 38 },
   ArrowDown: { key: "ArrowDown", windowsVirtualKeyCode: 40 },
   End: { key: "End", windowsVirtualKeyCode: 35 },
+  Meta: { key: "Meta", windowsVirtualKeyCode: 91 },
   F4: { key: "F4", windowsVirtualKeyCode: 115 },
 }
 
