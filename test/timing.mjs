@@ -88,3 +88,9 @@ test("it's back in step after a freeze, even if a key was pressed in the middle 
   await assertKeepsTime({ dropped }, { at: 5, lost: 0.75 })
   await assertKeepsTime({ dropped, moves: [{ at: 5.25, keyup: " " }] }, { at: 5, lost: 0.5 })
 })
+
+test("it's back in step after a long freeze, through which a held key was repeating", async () => {
+  const dropped = range(5 * frameRate + 1, 7 * frameRate)
+  const moves = range(0, 90).map(i => ({ at: 4 + i / 30, keydown: " " }))
+  await assertKeepsTime({ dropped, moves }, { at: 5, lost: 1.75 })
+})
