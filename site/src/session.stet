@@ -189,8 +189,10 @@ pub fn resume() {
 
 // The tune first catches up to the event, so that a turn lands when it was made and not at a frame.
 pub fn hold(grip: Grip, time: F64) {
+  // A held key's repeats aren't turns, and would hurry the tune through a freeze.
+  if @grips.has(grip) { return }
   catch_up(time)
-  if not @grips.has(grip) { @grips.push(grip) }
+  @grips.push(grip)
 }
 
 pub fn let_go(grip: Grip, time: F64) {
