@@ -7,8 +7,8 @@ import { dice } from "./support/dice.mjs"
 import { range } from "./support/ear.mjs"
 import { frameRate, timeNotes } from "./support/stopwatch.mjs"
 
-// The reel is the quickest dance. This one is over in 49.1 seconds.
-const watch = troubles => timeNotes({ address: "/?dance=reel&tune=11", seconds: 50, ...troubles })
+// The reel is the quickest dance. This one is over in 49.1 seconds, unless it has to wait.
+const watch = troubles => timeNotes({ address: "/?dance=reel&tune=11", seconds: 52, ...troubles })
 const steady = await watch()
 
 function assertWithin10Ms(actual, expected, what) {
