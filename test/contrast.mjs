@@ -12,7 +12,7 @@ const strokes =
   "^^^^^^^^^^^^vvvvvvvvv^^^^^vvvv^^^^^^^^vvvvvvvvvv^^vvvv^^^^^^^^vvvvvv^^^^^vvvvvvv" +
   "^^^^^^v^^^^^vvvvvv^vvvvv"
 
-// This runs in the page. The count-in takes six steps, and the game needs two events to each.
+// This runs in the page. The count-in takes six steps, and the game needs two frames to each.
 async function playWaltz({ setTime, settle, drawFrame, button, make }, strokes) {
   while (!button("Play")) await drawFrame()
   await make({ click: "Play" })
@@ -20,6 +20,7 @@ async function playWaltz({ setTime, settle, drawFrame, button, make }, strokes) 
     const at = (6 + step) * 0.27 + (step > -6 ? 0.001 : 0)
     setTime(at)
     await make({ at, [strokes[Math.floor(step)] === "v" ? "keydown" : "keyup"]: " " })
+    await drawFrame()
   }
 
   while (!button("Play it again")) await settle()
