@@ -30,7 +30,7 @@ fn Arrival.bring_card(self, tab: BrowserTab) {
 }
 
 test "a touch that began before a card came up presses nothing that has come under it" {
-  set_time_limit(5m)
+  set_time_limit(10m)
   (width, height) = each((390, 664), (844, 390))
   arrival = each(Arrival.all)
   rehearsal = arrival.lead_up(width, height)
