@@ -1,7 +1,9 @@
 // The Twice through switch, and the dance that it makes.
-import test_tabs { BrowserTab, css, open_tab, wait }
+import test_tabs { BrowserTab, css, wait }
 
-import ./driving { Earpiece, choice, choose_bars, count_in, gauges, last_lap, numbers, play }
+import ./driving {
+  Earpiece, choice, choose_bars, count_in, gauges, has_no_stars, last_lap, numbers, open, play,
+}
 import ./speaker { Speaker }
 
 with test_tabs, Speaker = Earpiece {}
@@ -19,12 +21,6 @@ const route = """
 const waltz_once = "/?dance=waltz&tune=5"
 const waltz_twice = "/?dance=waltz&tune=5&times=2"
 
-fn open(address: Str) -> BrowserTab {
-  tab = open_tab(address)
-  tab.set_frame_rate(10)
-  tab
-}
-
 fn is_on(tab: BrowserTab) -> Bool { tab.attribute("Twice through", "aria-pressed") == "true" }
 
 fn copied_link(tab: BrowserTab) -> Text {
@@ -33,8 +29,6 @@ fn copied_link(tab: BrowserTab) -> Text {
 }
 
 fn bars_offered(tab: BrowserTab) -> Int { tab.count(css("label:first-child option")) }
-
-fn has_no_stars(tab: BrowserTab) -> Bool { tab.count(css("[aria-label='0 of 3 stars']")) == 5 }
 
 test "switching on keeps the title, and goes into the address and the link" {
   tab = open(waltz_once)
@@ -195,6 +189,18 @@ test "a tune that can't last twice is the same tune played once, and the card sa
   expect not says_once_only(tab)
   tab.click("Practise")
   expect bars_offered(tab) == 128
+}
+
+test "a tune that plays only once is practised as it's played, and its address keeps the switch" {
+  tab = open("/?dance=jig&tune=45&times=2")
+  expect tab.texts(css(".gauges h2")) == ["The Damp Pudding"] and says_once_only(tab)
+  choose_bars(tab, 9, 12, speed: "50%")
+  expect bars_offered(tab) == 32
+  tab.click("Watch the old hand")
+  expect gauges(tab)[0] == "53%"
+  wait(432ms * (12 + 24) + 1s)
+  expect last_lap(tab) == "Old hand: 23 of 23 notes 47 pints"
+  expect tab.address() == "/?dance=jig&tune=45&times=2"
 }
 
 // One reel in thirty can't be played twice.

@@ -1,7 +1,8 @@
 import test_tabs { BrowserTab, becomes_true, css, open_tab, wait }
 
 import ./driving {
-  Earpiece, best_strokes, catch_up, choose_bars, count_in, gauges, open_phone, open_waltz, play,
+  Earpiece, best_strokes, by_turns, catch_up, choose_bars, count_in, gauges, open, open_phone,
+  open_waltz, play,
 }
 
 with test_tabs, Speaker = Earpiece {}
@@ -44,6 +45,48 @@ test "the best strokes earn three stars" {
     == ["Played to the end", "96 of 96 notes right", "394 pints pumped"]
   expect tab.texts(css(".goals small"))[1..] == ["92 earns the star", "354 earns the star"]
   expect Speaker.make.calls.last()?.args.effect == :applause
+}
+
+test "finishing with too few notes and too little water earns one star" {
+  set_time_limit(3m)
+  tab = open("/?dance=waltz&tune=5")
+  count_in(tab)
+  play(tab, by_turns("^", [6] + List.filled(11, 12) + List.filled(10, 5) + [4]))
+  wait(2s)
+  expect tab.is_visible("Damp, but done") and tab.is_visible("with 1 dancer on the floor")
+  expect tab.texts(css(".goals li:not(.earned) b")) == ["89 of 98 notes right", "471 pints pumped"]
+  expect gauges(tab)[0] == "43%" and tab.texts(css(".stars")).first() == "★☆☆"
+}
+
+test "no dance follows the reel, so its result leads on to none" {
+  set_time_limit(3m)
+  lengths = [
+    4, 9, 2, 3, 11, 3, 4, 8, 6, 10, 8, 8, 3, 3, 11, 3, 4, 8, 6, 10, 12, 6, 6, 12, 10, 5, 4, 9, 12,
+    6, 6, 12, 10, 4, 5, 9, 4,
+  ]
+
+  tab = open("/?dance=reel&tune=11")
+  tab.click("Play")
+  catch_up(tab)
+  wait(186ms * 8 + 1ms)
+  play(tab, by_turns("v", lengths), step: 186ms)
+  wait(2s)
+  expect tab.texts(css(".earned b"))
+    == ["Played to the end", "212 of 212 notes right", "463 pints pumped"]
+  expect tab.texts(css(".notice button")) == ["Play it again", "Watch the old hand", "Practise"]
+}
+
+test "Start over, in a pause, begins the dance afresh" {
+  tab = open("/?dance=waltz&tune=5")
+  count_in(tab)
+  play(tab, by_turns("^", [6, 12, 12]))
+  tab.press("escape")
+  expect gauges(tab)[2..] == ["85", "16 of 16"]
+  tab.click("Start over")
+  expect gauges(tab) == ["50%", "8 of 8", "0", "0 of 0"]
+  wait(12s)
+  expect tab.is_visible("The last dancer went home")
+  expect gauges(tab) == ["63%", "0 of 8", "8", "3 of 11"]
 }
 
 test "reel no. 117's chalk marks earn three stars with every press and release 60 ms late" {

@@ -14,15 +14,17 @@ pub Earpiece is Speaker {
   fn pour(self, _gush: F64) {}
 }
 
+pub fn open(address: Str) -> BrowserTab {
+  tab = open_tab(address)
+  tab.set_frame_rate(10)
+  tab
+}
+
 // This waltz has 96 notes, and a step of it lasts 270 ms. It begins:
 //
 //     note    B- G E C♯- G-- C♯ B- G- E- C♯ B A- D-
 //     needs   .. ^ . ^^  ^^^ ^  .. ^^ .. ^  . .. vv
-pub fn open_waltz() -> BrowserTab {
-  tab = open_tab("/?dance=waltz&tune=2")
-  tab.set_frame_rate(10)
-  tab
-}
+pub fn open_waltz() -> BrowserTab { open("/?dance=waltz&tune=2") }
 
 pub fn open_phone(width: Int, height: Int, address: Str = "/") -> BrowserTab {
   tab = open_blank_tab()
@@ -60,6 +62,17 @@ pub fn play(tab: BrowserTab, arrows: Str, step: Duration = 270ms) {
   if is_held { tab.key_up("space") } else { catch_up(tab) }
 }
 
+// The arrows for strokes of these lengths, which turn after each.
+pub fn by_turns(first: Str, lengths: [Int]) -> Text {
+  var arrows = "", is_push = first == "v"
+  for length in lengths {
+    arrows.add((if is_push { "v" } else { "^" }).repeat(length))
+    is_push = not is_push
+  }
+
+  arrows
+}
+
 // Any key event brings the game up to the present, without waiting for the next frame.
 pub fn catch_up(tab: BrowserTab) { tab.press("space") }
 
@@ -88,3 +101,5 @@ pub fn choice(tab: BrowserTab) -> Text {
 pub fn gauges(tab: BrowserTab) -> List<Text> { tab.texts(css(".gauges dd")) }
 
 pub fn last_lap(tab: BrowserTab) -> Text { tab.texts(css(".last-lap span")).join(" ") }
+
+pub fn has_no_stars(tab: BrowserTab) -> Bool { tab.count(css("[aria-label='0 of 3 stars']")) == 5 }

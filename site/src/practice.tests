@@ -3,7 +3,7 @@ import test_tabs { BrowserTab, css, open_tab, wait }
 import ./dance { Dance }
 import ./driving {
   Earpiece, best_strokes, catch_up, choice, choose_bars, count_in, gauges, is_pushing, last_lap,
-  numbers, open_waltz, play, wait_steps,
+  numbers, open, open_waltz, play, wait_steps,
 }
 import ./gig { Gig }
 import ./speaker { Speaker }
@@ -255,6 +255,22 @@ test "a lost dance's drawing comes back after the old hand's lap" {
   wait_steps(13)
   expect choice(tab) == "2 to 2, full"
   expect tab.texts(css("figcaption span")) == ["8 pints in 1 stroke", "394 pints in 29 strokes"]
+}
+
+test "a lost dance's drawing comes back after Stop watching too, until Stop practising" {
+  tab = open("/?dance=waltz&tune=5")
+  count_in(tab)
+  wait(10s)
+  tab.click("Practise")
+  expect choice(tab) == "1 to 4, three_quarters"
+  tab.click("Watch the old hand")
+  wait(3s)
+  tab.click("Stop watching")
+  expect choice(tab) == "1 to 4, three_quarters"
+  expect tab.texts(css("figcaption span")) == ["8 pints in 1 stroke", "561 pints in 21 strokes"]
+  tab.click("Stop practising")
+  expect tab.is_visible("Play") and gauges(tab) == ["50%", "8 of 8", "0", "0 of 0"]
+  expect not tab.is_visible(css(".review"))
 }
 
 test "leaving the old hand's lap for another dance leaves nothing to come back to" {

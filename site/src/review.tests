@@ -1,6 +1,9 @@
-import test_tabs { css, open_tab, wait }
+import test_tabs { BrowserTab, css, open_tab, wait }
 
-import ./driving { Earpiece, best_strokes, count_in, is_pushing, numbers, open_waltz, play }
+import ./driving {
+  Earpiece, best_strokes, count_in, gauges, has_no_stars, is_pushing, numbers, open, open_waltz,
+  play,
+}
 import ./speaker { Speaker }
 
 with test_tabs, Speaker = Earpiece {}
@@ -68,6 +71,42 @@ test "the old hand plays every note whatever is pressed, and earns the player no
   count_in(tab, "Your turn")
   wait(8s)
   expect tab.is_visible("The last dancer went home")
+}
+
+fn watch_to_the_end(address: Str, title: Str) -> BrowserTab {
+  tab = open(address)
+  expect tab.texts(css(".gauges h2")) == [title]
+  tab.click("Watch the old hand")
+  wait(110s)
+  expect tab.is_visible("That’s how it’s done") and has_no_stars(tab)
+  tab
+}
+
+test "the old hand plays polka no. 76 in 33 strokes" {
+  set_time_limit(3m)
+  tab = watch_to_the_end("/?dance=polka&tune=76", "The Merry Boot")
+  expect gauges(tab) == ["7%", "8 of 8", "570", "188 of 188"]
+  expect tab.texts(css("figcaption span")) == ["570 pints in 33 strokes"]
+}
+
+test "the old hand plays march no. 105 twice through, and leaves the cellar nearly dry" {
+  set_time_limit(3m)
+  tab = watch_to_the_end("/?dance=march&tune=105&times=2", "The Teapot on the Stairs")
+  expect gauges(tab) == ["2%", "8 of 8", "708", "222 of 222"]
+}
+
+test "after Start over, it's still the old hand who plays, from the top" {
+  set_time_limit(3m)
+  tab = open("/?dance=waltz&tune=5")
+  tab.click("Watch the old hand")
+  wait(10s)
+  tab.press("escape")
+  tab.click("Start over")
+  expect tab.is_visible("Stop watching") and gauges(tab) == ["50%", "8 of 8", "0", "0 of 0"]
+  wait(56s)
+  expect tab.is_visible("That’s how it’s done") and gauges(tab)[2..] == ["561", "98 of 98"]
+  tab.reload()
+  expect has_no_stars(tab)
 }
 
 test "the player can take over from the old hand, from the top" {

@@ -61,6 +61,41 @@ test "the browser's menu can't leave the mouse holding the bellows" {
   expect is_playing(tab) and not is_pushing(tab)
 }
 
+fn start_a_lap() -> BrowserTab {
+  tab = open_waltz()
+  tab.click("Practise")
+  tab.click("Start practising")
+  tab
+}
+
+test "a key doesn't push with Ctrl or Alt, and does with Shift" {
+  (modifier, key, pushes) =
+    each(("ctrl", "space", false), ("alt", "down", false), ("shift", "space", true))
+  tab = start_a_lap()
+  tab.key_down(modifier)
+  tab.key_down(key)
+  expect is_playing(tab) and is_pushing(tab) == pushes
+}
+
+test "a key that's let go while Ctrl is down pulls" {
+  tab = start_a_lap()
+  tab.key_down("space")
+  tab.key_down("ctrl")
+  expect is_pushing(tab)
+  tab.key_up("space")
+  expect not is_pushing(tab)
+}
+
+test "the bellows open only when both keys have let go" {
+  tab = start_a_lap()
+  tab.key_down("space")
+  tab.key_down("down")
+  tab.key_up("space")
+  expect is_pushing(tab)
+  tab.key_up("down")
+  expect not is_pushing(tab)
+}
+
 type Control = space | down | mouse
 
 fn Control.press(self, tab: BrowserTab) {
