@@ -5,6 +5,7 @@ import widgets/toasts
 
 import ./saved
 import ./session
+import ./setlist
 
 pub view Actions() {
   // A paused dance keeps its button, or a double click on Pause could land on New tune.
@@ -41,14 +42,14 @@ view ChalkButton() {
 view TuneButtons() {
   <ChalkButton/>
   <button
-    aria-pressed={session.is_twice_through}
+    aria-pressed={setlist.chosen.is_twice_through}
     data-tip="Play the tune twice, as one dance"
-    on.click={session.toggle_twice_through()}
+    on.click={setlist.toggle_twice_through()}
   >
     <Icon name={icons.repeat}/>
     <span class="wordy">"Twice through"</span>
   </button>
-  <button on.click={session.choose_new_tune()}>
+  <button on.click={setlist.choose_new_tune()}>
     <Icon name={icons.dices}/>
     <span class="wordy">"New tune"</span>
   </button>
@@ -63,7 +64,7 @@ view TuneButtons() {
 }
 
 fn copy_link() {
-  link = "{window.location.origin}{window.location.pathname}{session.query()}"
+  link = "{window.location.origin}{window.location.pathname}{setlist.chosen.query()}"
   if await Clipboard.write(link) {
     toasts.show("Copied. That link plays this same tune.", kind: :success)
   } else {

@@ -7,6 +7,7 @@ import ./gig { Star }
 import ./performance { Ending }
 import ./practice { Practice }
 import ./session
+import ./setlist
 import ./touches
 
 pub view Card() {
@@ -34,8 +35,8 @@ view Notice(children: view(), ...section) {
 view Welcome() {
   <Notice class="welcome">
     <h2>"The tide is in, and the dance must go on"</h2>
-    <p role="status" class.once-only={session.is_once_only}>
-      if session.is_once_only {
+    <p role="status" class.once-only={setlist.is_once_only}>
+      if setlist.is_once_only {
         "This tune plays only once, as even the old hand can’t get through it twice. New tune finds one that goes twice."
       } else {
         "Your accordion is also the cellar’s pump. It fingers the tune by itself, and you work the bellows."
@@ -148,7 +149,7 @@ view Result(ending: Ending) {
     }
     <footer>
       if ending == :finished and session.current.dance.next() is some(next) {
-        <button class="primary" autofocus on.click={session.choose(next)}>
+        <button class="primary" autofocus on.click={setlist.choose_dance(next)}>
           "On to the {next.name}"
         </button>
         <button on.click={session.start()}>"Play it again"</button>

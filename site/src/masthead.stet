@@ -6,6 +6,7 @@ import ./dance { Dance }
 import ./help { Help }
 import ./saved
 import ./session
+import ./setlist
 
 pub view Masthead() {
   <header class="masthead">
@@ -16,7 +17,7 @@ pub view Masthead() {
       aria-label="Dances"
       items={Dance.all}
       selected={session.current.dance}
-      on.select={session.choose(value)}
+      on.select={setlist.choose_dance(value)}
     >
       view label(dance) { <DanceLabel dance={dance}/> }
     </tabs.Tabs>

@@ -1,20 +1,16 @@
 // The dance that's on the page, and the clock that drives it.
-import router
-
 import ./band
 import ./bellows { ticks_per_step }
 import ./chart { Direction }
-import ./dance { Dance }
-import ./gig { Gig, Number, house_number, last_number }
+import ./clock
+import ./gig { Gig }
+import ./link
 import ./passage { Bars, Passage }
 import ./performance { Performance }
 import ./practice { Practice, Speed }
 import ./saved
 import ./speaker { Speaker }
 import ./suggestion
-
-// If the page freezes for longer than this, the tune waits for it.
-const longest_frame_ms = 250.0
 
 pub type Phase = ready | playing | paused | ending | over
 
@@ -26,10 +22,7 @@ pub type Grip = key(Text) | pointer(Int)
 
 data Place { phase: Phase, performance: Performance }
 
-// This is the switch. It stays on through a tune that can only be played once.
-pub var is_twice_through = router.query("times") == "2"
-
-pub var current = gig_in_address()
+pub var current = link.in_address().deal()
 pub var performance = @current.begin()
 pub var phase = Phase.ready
 pub var player = Player.you
@@ -47,11 +40,6 @@ pub var count_in = full_count_in()
 // These follow the player's hands in every phase, since a key may be held right through a pause.
 var grips: List<Grip> = []
 
-// The time of the latest tick, on the frames' clock.
-var ticked_at: F64? = none
-
-pub live is_once_only = @is_twice_through and not @current.is_twice
-
 pub live direction = match @player {
   :you => if @grips.is_empty() { Direction.pull } else { Direction.push }
   :old_hand if @performance.ending() is none => @performance.planned_direction()
@@ -68,55 +56,13 @@ pub live is_under_way = @phase == :playing and @count_in == 0
 pub live is_sounding = @is_under_way and @performance.heard is not none
 pub live pressed_key = if @is_under_way { @performance.fingered } else { none }
 
-fn gig_in_address() -> Gig {
-  dance = Dance.from_name(router.query("dance") else "") else :waltz
-  number = Number.of(router.query("tune")?.to_int() else 0) else house_number(dance)
-  deal(dance, number)
-}
-
-fn deal(dance: Dance, number: Number) -> Gig {
-  once = Gig(dance, number)
-  if @is_twice_through { once.twice_through() else once } else { once }
-}
-
-// How the address, and a link to this tune, end.
-pub fn query() -> Href {
-  if @is_twice_through {
-    "?dance={@current.dance.name}&tune={@current.number}&times=2"
-  } else {
-    "?dance={@current.dance.name}&tune={@current.number}"
-  }
-}
-
 fn full_count_in() -> Int { @current.dance.count_in_steps() * ticks_per_step }
 
 pub fn includes_bar(bar: Int) -> Bool { @practice?.passage.bars.has(bar) else true }
 
-pub fn choose(dance: Dance) {
-  if dance != @current.dance { load(dance, house_number(dance)) }
-}
-
-pub fn choose_new_tune() {
-  loop {
-    load(@current.dance, 1 + Random.below(last_number))
-    if not @is_once_only { return }
-  }
-}
-
-pub fn toggle_twice_through() {
-  @is_twice_through = not @is_twice_through
-  load(@current.dance, @current.number)
-}
-
-fn load(dance: Dance, number: Number) {
-  @current = deal(dance, number)
+pub fn load(gig: Gig) {
+  @current = gig
   stop()
-  router.replace(query())
-}
-
-// A link may have switched it on with its parts in another order, or with some left out.
-task tidy_address {
-  if @is_twice_through { router.replace(query()) }
 }
 
 pub fn stop() {
@@ -176,14 +122,14 @@ pub fn stop_watching() {
 
 pub fn pause() {
   if @phase != :playing { return }
-  band.hush(@ticked_at else 0.0)
+  band.hush(clock.latest_tick())
   @count_in = full_count_in()
   @phase = :paused
 }
 
 pub fn resume() {
   Speaker.wake()
-  @ticked_at = none
+  clock.restart()
   @phase = :playing
 }
 
@@ -233,13 +179,10 @@ fn catch_up(now: F64) {
   // The speed comes in nowhere else, so it can change nothing but time.
   percent = @practice?.speed.percent else 100
   tick_ms = F64(@current.dance.tick_micros * 100 / percent) / 1000.0
-  var time = max(@ticked_at else now, now - longest_frame_ms)
-  while @phase == :playing and time + tick_ms <= now {
-    time += tick_ms
+  while @phase == :playing {
+    time = clock.next_tick(now, tick_ms) else return
     tick(time)
   }
-
-  @ticked_at = time
 }
 
 fn tick(time: F64) {
