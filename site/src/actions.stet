@@ -8,24 +8,27 @@ import ./session
 import ./setlist
 
 pub view Actions() {
-  // A paused dance keeps its button, or a double click on Pause could land on New tune.
-  if session.phase is :ready | :over {
+  if session.place.offers_other_tunes() {
     <TuneButtons/>
   } else if session.player == :old_hand {
     <button on.click={session.stop_watching()}><Icon name={icons.square}/>"Stop watching"</button>
   } else {
-    if session.practice is not none and session.phase == :paused {
-      <ChalkButton/>
-    } else if session.practice is not none {
-      <button on.click={session.stop()}>
-        <Icon name={icons.square}/>
-        <span class="wordy">"Stop practising"</span>
-      </button>
+    match session.place {
+      :practice(_, :own_lap(:paused)) => <ChalkButton/>
+      :practice(_, :own_lap(:playing)) => <StopPractisingButton/>
+      else => {}
     }
-    <button disabled={session.phase != :playing} on.click={session.pause()}>
+    <button disabled={not session.is_playing} on.click={session.pause()}>
       <Icon name={icons.pause}/>"Pause"
     </button>
   }
+}
+
+view StopPractisingButton() {
+  <button on.click={session.stop()}>
+    <Icon name={icons.square}/>
+    <span class="wordy">"Stop practising"</span>
+  </button>
 }
 
 view ChalkButton() {

@@ -28,7 +28,9 @@ claim never uses Speaker.press except [band.follow, band.hush]
 
 view Page() {
   <main
-    class="game dark is-{session.phase.name}"
+    class="game dark"
+    class.is-playing={session.is_playing}
+    class.is-ending={session.place is :ending(_)}
     on.mount={
       controls.watch_for_lost_grips()
       touches.ignore_stale_taps()
@@ -42,7 +44,7 @@ view Page() {
       <Card/>
       <Surface class="strip"><Gauges><Actions/></Gauges></Surface>
       <Surface class="score">
-        if session.phase == :over {
+        if session.place.shows_review() {
           <Review/>
         } else {
           <Fingers/>
@@ -53,6 +55,6 @@ view Page() {
     </tabs.Panel>
     <toasts.ToastList/>
     // A tooltip takes Escape for itself, and during a dance that key has to pause.
-    if session.phase != :playing { <tooltips.Tooltips/> }
+    if not session.is_playing { <tooltips.Tooltips/> }
   </main>
 }

@@ -5,26 +5,22 @@ import ./bellows { pints }
 import ./chooser { Chooser }
 import ./gig { Star }
 import ./performance { Ending }
+import ./place { Stage }
 import ./practice { Practice }
 import ./session
 import ./setlist
 import ./touches
 
 pub view Card() {
-  if session.practice is some(practice) and session.player == :you and session.phase != :playing {
-    <PracticeCard practice={practice}/>
-  } else {
-    <DanceCard/>
-  }
-}
-
-view DanceCard() {
-  match session.phase {
-    :ready => <Welcome/>
-    :paused => <Paused/>
-    :over if session.player == :old_hand => <Lesson/>
-    :over => if session.performance.ending() is some(ending) { <Result ending={ending}/> }
-    :playing | :ending => {}
+  match session.place {
+    :welcome => <Welcome/>
+    :dance(_, :paused) | :practice(_, :old_hands_lap(:paused, _)) => <Paused/>
+    :result(:you) => if session.performance.ending() is some(ending) { <Result ending={ending}/> }
+    :result(:old_hand) => <Lesson/>
+    :practice(practice, stage) if stage is :choosing(_) | :own_lap(:paused) => {
+      <PracticeCard practice={practice} stage={stage}/>
+    }
+    :dance(_, :playing) | :ending(_) | :practice(_, _) => {}
   }
 }
 
@@ -53,7 +49,7 @@ view Welcome() {
       <li><b class="water">"Long strokes"</b> " lift the water, but don’t run out of air."</li>
     </ul>
     <footer>
-      <button class="primary" autofocus on.click={session.start()}>
+      <button class="primary" autofocus on.click={session.start_dance()}>
         <Icon name={icons.play}/>"Play"
       </button>
       <PractiseButton/>
@@ -76,15 +72,15 @@ view PauseButtons() {
 }
 
 view WatchButton() {
-  <button on.click={session.start(by: :old_hand)}>"Watch the old hand"</button>
+  <button on.click={session.start_dance(by: :old_hand)}>"Watch the old hand"</button>
 }
 
 view PractiseButton() {
   <button on.click={session.offer_practice()}>"Practise"</button>
 }
 
-view PracticeCard(practice: Practice) {
-  live is_paused = session.phase == :paused
+view PracticeCard(practice: Practice, stage: Stage) {
+  live is_paused = stage is :own_lap(:paused)
 
   <Notice class="practice" aria-label="Practice">
     <h2>
@@ -94,16 +90,20 @@ view PracticeCard(practice: Practice) {
         "A few bars, over and over"
       }
     </h2>
-    <Chooser practice={practice}/>
+    <Chooser
+      bars={practice.passage.bars}
+      speed={practice.speed}
+      on.choose={session.set_up_practice(value.0, value.1, stage)}
+    />
     <footer>
       if @is_paused {
         <PauseButtons/>
       } else {
-        <button class="primary" autofocus on.click={session.start_over()}>
+        <button class="primary" autofocus on.click={session.start_lap(practice)}>
           "Start practising"
         </button>
       }
-      <button on.click={session.watch_lap()}>"Watch the old hand"</button>
+      <button on.click={session.watch_lap(practice, stage)}>"Watch the old hand"</button>
       <button on.click={session.stop()}>"Stop practising"</button>
     </footer>
   </Notice>
@@ -116,7 +116,7 @@ view Lesson() {
       "Switch on the chalk marks to have that route drawn for you. The old hand keeps clear of the limits, so a bolder player may pump more."
     </p>
     <footer>
-      <button class="primary" autofocus on.click={session.start()}>"Your turn"</button>
+      <button class="primary" autofocus on.click={session.start_dance()}>"Your turn"</button>
     </footer>
   </Notice>
 }
@@ -152,9 +152,9 @@ view Result(ending: Ending) {
         <button class="primary" autofocus on.click={setlist.choose_dance(next)}>
           "On to the {next.name}"
         </button>
-        <button on.click={session.start()}>"Play it again"</button>
+        <button on.click={session.start_dance()}>"Play it again"</button>
       } else {
-        <button class="primary" autofocus on.click={session.start()}>"Play it again"</button>
+        <button class="primary" autofocus on.click={session.start_dance()}>"Play it again"</button>
         <WatchButton/>
       }
       <PractiseButton/>

@@ -1,37 +1,32 @@
 // The fields that say what to practise.
 import ./controls
 import ./passage { Bars }
-import ./practice { Practice, Speed }
+import ./practice { Speed }
 import ./session
 
-pub view Chooser(practice: Practice) {
-  live bars = practice.passage.bars
-
+pub view Chooser(bars: Bars, speed: Speed, on.choose: (Bars, Speed)) {
   <div class="chooser">
     <BarField
       name="First bar"
       lowest={1}
-      bar={@bars.first}
-      on.choose={session.choose_practice(
-        Bars { first: value, last: max(value, @bars.last) },
-        practice.speed,
-      )}
+      bar={bars.first}
+      on.choose={on.choose((Bars { first: value, last: max(value, bars.last) }, speed))}
     />
     <BarField
       name="Last bar"
-      lowest={@bars.first}
-      bar={@bars.last}
-      on.choose={session.choose_practice(Bars { first: @bars.first, last: value }, practice.speed)}
+      lowest={bars.first}
+      bar={bars.last}
+      on.choose={on.choose((Bars { first: bars.first, last: value }, speed))}
     />
     <label>
       "Speed"
       <select
-        value={practice.speed}
-        on.change={session.choose_practice(@bars, value)}
+        value={speed}
+        on.change={on.choose((bars, value))}
         on.pointerdown={controls.press_list(event)}
         on.keydown={controls.key_in_list(event)}
       >
-        for speed in Speed.all { <option value={speed.name}>"{speed.percent}%"</option> }
+        for choice in Speed.all { <option value={choice.name}>"{choice.percent}%"</option> }
       </select>
     </label>
   </div>

@@ -22,16 +22,16 @@ pub fn key_down(event: KeyEvent) {
     if event.in_text_field { return }
 
     // A key that's still held when the tune stops mustn't press whichever button comes up next.
-    if session.phase is :playing | :ending or event.repeat { event.prevent_default() }
+    if session.is_playing or session.place is :ending(_) or event.repeat { event.prevent_default() }
     hold_key(event)
   } else if event.key == "Escape" and not event.repeat {
-    if session.phase == :paused { session.resume() } else { session.pause() }
+    if session.place.pace() == :paused { session.resume() } else { session.pause() }
   }
 }
 
 pub fn key_up(event: KeyEvent) {
   if not is_bellows_key(event) { return }
-  if session.phase == :playing { event.prevent_default() }
+  if session.is_playing { event.prevent_default() }
   session.let_go(:key(event.key), event.time_stamp)
 }
 
@@ -89,7 +89,7 @@ pub view Surface(children: view(), ...div) {
     on.pointermove={pointer_move(event)}
     on.pointerup={pointer_up(event)}
     on.pointercancel={pointer_up(event)}
-    on.contextmenu={if session.phase == :playing { event.prevent_default() }}
+    on.contextmenu={if session.is_playing { event.prevent_default() }}
   >
     children()
   </div>

@@ -2,6 +2,7 @@
 import ./bellows { pints }
 import ./cellar { brim }
 import ./crowd { full_floor }
+import ./practice { Practice }
 import ./session
 
 pub view Gauges(children: view()) {
@@ -11,7 +12,7 @@ pub view Gauges(children: view()) {
 
   <section
     class="gauges"
-    class.has-tune-buttons={session.phase is :ready | :over}
+    class.has-tune-buttons={session.place.offers_other_tunes()}
     aria-label="How it’s going"
   >
     <hgroup>
@@ -34,12 +35,16 @@ pub view Gauges(children: view()) {
 }
 
 fn subtitle() -> Text {
-  if session.practice is some(practice) and session.phase is :playing | :paused {
-    whose = if session.player == :you { "Lap {practice.lap}" } else { "The old hand" }
-    return "{whose}, {practice.passage.bars.in_words()} at {practice.speed.percent}%"
+  gig = session.current
+  match session.place {
+    :practice(practice, :own_lap(_)) => "Lap {practice.lap}, {bars_and_speed(practice)}"
+    :practice(practice, :old_hands_lap(_, _)) => "The old hand, {bars_and_speed(practice)}"
+    else => "{gig.dance.title} no. {gig.number}, in {gig.mode.title}"
   }
+}
 
-  "{session.current.dance.title} no. {session.current.number}, in {session.current.mode.title}"
+fn bars_and_speed(practice: Practice) -> Text {
+  "{practice.passage.bars.in_words()} at {practice.speed.percent}%"
 }
 
 view Gauge(name: Str, reading: Str, is_urgent: Bool = false) {

@@ -2,15 +2,13 @@
 import ./session
 
 pub view Legend() {
-  live is_playing = session.phase == :playing
-
   <ul class="legend">
-    <li class="push" class.active={@is_playing and session.direction == :push}>
+    <li class="push" class.active={session.is_playing and session.direction == :push}>
       <b>"▼ Push"</b>
       <span class="keyboard">"hold Space or the mouse"</span>
       <span class="touch">"hold here"</span>
     </li>
-    <li class="pull" class.active={@is_playing and session.direction == :pull}>
+    <li class="pull" class.active={session.is_playing and session.direction == :pull}>
       <b>"▲ Pull"</b>
       <span>"let go"</span>
     </li>

@@ -81,7 +81,7 @@ pub view Roll() {
       }
     </g>
     <path class="limit" d="M 0 {lane_top} H {widest} M 0 {lane_bottom} H {widest}"/>
-    if session.phase == :playing and session.count_in > 0 { <CountIn/> }
+    if session.is_playing and session.count_in > 0 { <CountIn/> }
     <path class="playhead" d="M {playhead_x} 4 V {lane_bottom + 14}"/>
     <g transform="translate({(F64(playhead_x) - x_of(session.playhead)).to_fixed(1)})"><Bead/></g>
   </svg>

@@ -1,4 +1,4 @@
-// The dance that's on the page, and the clock that drives it.
+// Takes the player from place to place, and plays the ticks of each dance and lap.
 import ./band
 import ./bellows { ticks_per_step }
 import ./chart { Direction }
@@ -6,39 +6,29 @@ import ./clock
 import ./gig { Gig }
 import ./link
 import ./passage { Bars, Passage }
-import ./performance { Performance }
+import ./performance { Ending, Performance }
+import ./place { Place, Player, SetAside, Stage }
 import ./practice { Practice, Speed }
 import ./saved
 import ./speaker { Speaker }
 import ./suggestion
 
-pub type Phase = ready | playing | paused | ending | over
-
-// The old hand plays by the tune's own plan.
-pub type Player = you | old_hand
-
 // Something that's holding the bellows in. They open again only once every grip has let go.
 pub type Grip = key(Text) | pointer(Int)
 
-data Place { phase: Phase, performance: Performance }
-
 pub var current = link.in_address().deal()
+pub var place = Place.welcome
 pub var performance = @current.begin()
-pub var phase = Phase.ready
-pub var player = Player.you
-
-// This is set from Practise until Stop practising. The bars are first chosen in the phase that
-// Practise was pressed in, so a dance that's over keeps its drawing until a lap starts.
-pub var practice: Practice? = none
-
-// What to go back to, while the old hand plays a lap.
-var set_aside: Place? = none
 
 // The ticks that are left before the tune starts, or goes on after a pause.
 pub var count_in = full_count_in()
 
-// These follow the player's hands in every phase, since a key may be held right through a pause.
+// These follow the player's hands in every place, since a key may be held right through a pause.
 var grips: List<Grip> = []
+
+pub live player = @place.player()
+pub live practice = if @place is :practice(practice, _) { some(practice) } else { none }
+pub live is_playing = @place.pace() == :playing
 
 pub live direction = match @player {
   :you => if @grips.is_empty() { Direction.pull } else { Direction.push }
@@ -52,7 +42,7 @@ pub live playhead = @performance.tick - @count_in
 // The same in beats, for whatever moves in time to the music.
 pub live beats = F64(@playhead) / F64(@current.dance.beat * ticks_per_step)
 
-pub live is_under_way = @phase == :playing and @count_in == 0
+pub live is_under_way = @is_playing and @count_in == 0
 pub live is_sounding = @is_under_way and @performance.heard is not none
 pub live pressed_key = if @is_under_way { @performance.fingered } else { none }
 
@@ -65,72 +55,76 @@ pub fn load(gig: Gig) {
   stop()
 }
 
+// Drops whatever is going on, and goes back to the opening card.
 pub fn stop() {
   pause()
-  @practice = none
-  @set_aside = none
+  @place = :welcome
   rewind()
-  @player = :you
-  @phase = :ready
 }
 
-pub fn start(by: Player = :you) {
-  stop()
-  @player = by
-  resume()
-}
+pub fn start_dance(by: Player = :you) { start(:dance(by, :playing)) }
 
-// Starts the dance, or the lap, from its top.
-pub fn start_over() {
+pub fn start_lap(practice: Practice) { start(:practice(practice, :own_lap(:playing))) }
+
+// Starts the paused dance or lap again, with the same player.
+pub fn start_over() { start(@place) }
+
+fn start(next: Place) {
+  @place = next
   rewind()
   resume()
 }
 
+// Goes back to the top of the dance, or of the lap.
 fn rewind() {
   @performance = @practice?.passage.opening else @current.begin()
   @count_in = full_count_in()
 }
 
-pub fn offer_practice() {
-  bars = if @phase == :over {
-    suggestion.after(@current, @performance)
-  } else {
-    suggestion.first_bars
-  }
-
-  choose_practice(bars, :three_quarters)
-}
-
-pub fn choose_practice(bars: Bars, speed: Speed) {
-  @practice = Practice(Passage(@current, bars), speed)
-  if @phase != :over { rewind() }
-}
-
-pub fn watch_lap() {
-  @set_aside = Place { phase: @phase, performance: @performance }
-  @player = :old_hand
-  start_over()
-}
-
-pub fn stop_watching() {
-  place = @set_aside.take() else return stop()
-  pause()
-  @phase = place.phase
-  @performance = place.performance
-  @player = :you
-}
-
 pub fn pause() {
-  if @phase != :playing { return }
+  if not @is_playing { return }
   band.hush(clock.latest_tick())
   @count_in = full_count_in()
-  @phase = :paused
+  @place.set_pace(:paused)
 }
 
 pub fn resume() {
   Speaker.wake()
   clock.restart()
-  @phase = :playing
+  @place.set_pace(:playing)
+}
+
+pub fn offer_practice() {
+  is_after_dance = @place is :result(_)
+  bars = if is_after_dance {
+    suggestion.after(@current, @performance)
+  } else {
+    suggestion.first_bars
+  }
+
+  set_up_practice(bars, :three_quarters, :choosing(is_after_dance))
+}
+
+pub fn set_up_practice(bars: Bars, speed: Speed, stage: Stage) {
+  @place = :practice(Practice(Passage(@current, bars), speed), stage)
+  if not @place.shows_review() { rewind() }
+}
+
+pub fn watch_lap(practice: Practice, from: Stage) {
+  set_aside = SetAside { stage: from, performance: @performance }
+  start(:practice(practice, :old_hands_lap(:playing, set_aside)))
+}
+
+pub fn stop_watching() {
+  pause()
+  match @place {
+    :practice(practice, :old_hands_lap(_, set_aside)) => {
+      @performance = set_aside.performance
+      @place = :practice(practice, set_aside.stage)
+    }
+    // Its whole dance sets nothing aside, so that leads back to the opening card.
+    else => stop()
+  }
 }
 
 // The tune first catches up to the event, so that a turn lands when it was made and not at a frame.
@@ -152,20 +146,6 @@ pub fn let_go_of_all(time: F64) {
   @grips = []
 }
 
-task keep_time {
-  run while @phase == :playing
-
-  loop { catch_up(await Window.next_frame()) }
-}
-
-// The result waits a moment, so that one press too many doesn't land on its buttons.
-task show_result {
-  run while @phase == :ending
-
-  await sleep(1200ms)
-  @phase = :over
-}
-
 // A release in another window is never reported.
 task pause_when_away {
   loop {
@@ -175,11 +155,17 @@ task pause_when_away {
   }
 }
 
+task keep_time {
+  run while @is_playing
+
+  loop { catch_up(await Window.next_frame()) }
+}
+
 fn catch_up(now: F64) {
   // The speed comes in nowhere else, so it can change nothing but time.
   percent = @practice?.speed.percent else 100
   tick_ms = F64(@current.dance.tick_micros * 100 / percent) / 1000.0
-  while @phase == :playing {
+  while @is_playing {
     time = clock.next_tick(now, tick_ms) else return
     tick(time)
   }
@@ -197,17 +183,30 @@ fn tick(time: F64) {
   if @practice is some(practice) {
     if practice.passage.is_played(@performance) { end_lap(time) }
   } else if @performance.ending() is some(ending) {
-    band.finish(ending, time)
-    if @player == :you {
-      saved.note_stars(@current.dance, @current.stars(@performance).size)
-    }
-
-    @phase = :ending
+    end_dance(ending, time)
   }
 }
 
 fn end_lap(time: F64) {
   band.hush(time)
-  if edit @practice is some(practice) { practice.end_lap(@performance, is_own: @player == :you) }
-  if @player == :you { rewind() } else { stop_watching() }
+  is_own = @player == :you
+  if edit @place is :practice(practice, _) { practice.end_lap(@performance, is_own) }
+  if is_own { rewind() } else { stop_watching() }
+}
+
+fn end_dance(ending: Ending, time: F64) {
+  band.finish(ending, time)
+  if @player == :you {
+    saved.note_stars(@current.dance, @current.stars(@performance).size)
+  }
+
+  @place = :ending(@player)
+}
+
+// The result waits a moment, so that one press too many doesn't land on its buttons.
+task show_result {
+  run while @place is :ending(_)
+
+  await sleep(1200ms)
+  @place = :result(@player)
 }

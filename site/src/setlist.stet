@@ -6,13 +6,15 @@ import ./gig { house_number, last_number }
 import ./link { Link }
 import ./session
 
-// The Twice through switch is part of this. It stays on through a tune that can only be played once.
+// This includes the Twice through switch, which stays on through a tune that plays only once.
 pub var chosen = link.in_address()
 
 pub live is_once_only = @chosen.is_twice_through and not session.current.is_twice
 
 pub fn choose_dance(dance: Dance) {
-  if dance != @chosen.dance { choose(Link { ..@chosen, dance, number: house_number(dance) }) }
+  if dance != @chosen.dance {
+    choose(Link { ..@chosen, dance, number: house_number(dance) })
+  }
 }
 
 pub fn choose_new_tune() {

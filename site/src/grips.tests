@@ -1,6 +1,7 @@
 import test_tabs { BrowserTab, css }
 
 import ./driving { Earpiece, count_in, is_pushing, open_waltz, wait_steps }
+import ./speaker { Speaker }
 
 with test_tabs, Speaker = Earpiece {}
 
