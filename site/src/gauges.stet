@@ -2,6 +2,7 @@
 import ./bellows { pints }
 import ./cellar { brim }
 import ./crowd { full_floor }
+import ./gig { Gig }
 import ./practice { Practice }
 import ./session
 
@@ -35,17 +36,18 @@ pub view Gauges(children: view()) {
 }
 
 fn subtitle() -> Text {
-  gig = session.current
   match session.place {
-    :practice(practice, :own_lap(_)) => "Lap {practice.lap}, {bars_and_speed(practice)}"
-    :practice(practice, :old_hands_lap(_, _)) => "The old hand, {bars_and_speed(practice)}"
-    else => "{gig.dance.title} no. {gig.number}, in {gig.mode.title}"
+    :practice(practice, :own_lap(_)) => lap_subtitle("Lap {practice.lap}", practice)
+    :practice(practice, :old_hands_lap(_, _)) => lap_subtitle("The old hand", practice)
+    else => tune_subtitle(session.current)
   }
 }
 
-fn bars_and_speed(practice: Practice) -> Text {
-  "{practice.passage.bars.in_words()} at {practice.speed.percent}%"
+fn lap_subtitle(whose: Str, practice: Practice) -> Text {
+  "{whose}, {practice.passage.bars.in_words()} at {practice.speed.percent}%"
 }
+
+fn tune_subtitle(gig: Gig) -> Text { "{gig.dance.title} no. {gig.number}, in {gig.mode.title}" }
 
 view Gauge(name: Str, reading: Str, is_urgent: Bool = false) {
   <div class.urgent={is_urgent}><dt>{name}</dt><dd>{reading}</dd></div>
