@@ -6,9 +6,10 @@ import widgets/tooltips
 import ./actions { Actions }
 import ./band
 import ./cards { Card }
-import ./controls { Surface }
+import ./controls
 import ./fingers { Fingers }
 import ./gauges { Gauges }
+import ./grips { Surface }
 import ./laps { LastLap }
 import ./legend { Legend }
 import ./masthead { Masthead }
@@ -32,7 +33,7 @@ view Page() {
     class.is-playing={session.is_playing}
     class.is-ending={session.place is :ending(_)}
     on.mount={
-      controls.watch_for_lost_grips()
+      grips.listen_to_window()
       touches.ignore_stale_taps()
     }
     on.keydown={controls.key_down(event)}

@@ -1,5 +1,5 @@
 // The fields that say what to practise.
-import ./controls
+import ./grips
 import ./passage { Bars }
 import ./practice { Speed }
 import ./session
@@ -18,32 +18,25 @@ pub view Chooser(bars: Bars, speed: Speed, on.choose: (Bars, Speed)) {
       bar={bars.last}
       on.choose={on.choose((Bars { first: bars.first, last: value }, speed))}
     />
-    <label>
-      "Speed"
-      <select
-        value={speed}
-        on.change={on.choose((bars, value))}
-        on.pointerdown={controls.press_list(event)}
-        on.keydown={controls.key_in_list(event)}
-      >
-        for choice in Speed.all { <option value={choice.name}>"{choice.percent}%"</option> }
-      </select>
-    </label>
+    <Field label="Speed" value={speed} on.change={on.choose((bars, value))}>
+      for choice in Speed.all { <option value={choice.name}>"{choice.percent}%"</option> }
+    </Field>
   </div>
 }
 
 view BarField(name: Str, lowest: Int, bar: Int, on.choose: Int) {
+  <Field label={name} value={bar} on.change={on.choose(value)}>
+    for choice in lowest..=session.current.bar_count() {
+      <option value="{choice}">"{choice}"</option>
+    }
+  </Field>
+}
+
+view Field(label: Str, children: view(), ...select) {
   <label>
-    {name}
-    <select
-      value={bar}
-      on.change={on.choose(value)}
-      on.pointerdown={controls.press_list(event)}
-      on.keydown={controls.key_in_list(event)}
-    >
-      for choice in lowest..=session.current.bar_count() {
-        <option value="{choice}">"{choice}"</option>
-      }
+    {label}
+    <select ... on.pointerdown={grips.press_list(event)} on.keydown={grips.key_in_list(event)}>
+      children()
     </select>
   </label>
 }

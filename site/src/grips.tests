@@ -1,6 +1,6 @@
-import test_tabs { BrowserTab, css }
+import test_tabs { BrowserTab, css, wait }
 
-import ./driving { Earpiece, count_in, is_pushing, open_waltz, wait_steps }
+import ./driving { Earpiece, count_in, is_pushing, numbers, open_waltz, wait_steps }
 import ./speaker { Speaker }
 
 with test_tabs, Speaker = Earpiece {}
@@ -110,6 +110,19 @@ fn Control.press(self, tab: BrowserTab) {
 
 fn Control.release(self, tab: BrowserTab) {
   if self == :mouse { tab.pointer_up() } else { tab.key_up(@name) }
+}
+
+// These turns come half a step and a step into the tune, between frames. A step is 32 wide.
+test "a press and a release each turn the bellows when they're made, and not at a frame" {
+  control = each(Control.all)
+  tab = open_waltz()
+  count_in(tab)
+  wait(135ms)
+  control.press(tab)
+  wait(135ms)
+  control.release(tab)
+  wait(300ms)
+  expect numbers(tab, ".leg:nth-last-of-type(2)", "d") == [16, 182, 32, 188]
 }
 
 type Move = work(Control) | escape | start | start_over | read_rules

@@ -1,8 +1,8 @@
 // The rules, in full.
 import widgets/dialog
 
-import ./controls
 import ./crowd { notes_to_return }
+import ./grips
 import ./keyboard { Keyboard }
 
 pub view Help(on.close) {
@@ -11,7 +11,7 @@ pub view Help(on.close) {
     class="help"
     aria-label="How to play"
     on.close={on.close()}
-    on.keydown={controls.hold_key(event)}
+    on.keydown={grips.hold_key(event)}
   >
     <h2 tabindex="-1" autofocus>"How to play"</h2>
     <p>

@@ -13,9 +13,6 @@ import ./saved
 import ./speaker { Speaker }
 import ./suggestion
 
-// Something that's holding the bellows in. They open again only once every grip has let go.
-pub type Grip = key(Text) | pointer(Int)
-
 pub var current = link.in_address().deal()
 pub var place = Place.welcome
 pub var performance = @current.begin()
@@ -23,15 +20,15 @@ pub var performance = @current.begin()
 // The ticks that are left before the tune starts, or goes on after a pause.
 pub var count_in = full_count_in()
 
-// These follow the player's hands in every place, since a key may be held right through a pause.
-var grips: List<Grip> = []
+// The way that the player's hands are working the bellows, whether or not a tune is playing.
+var steered = Direction.pull
 
 pub live player = @place.player()
 pub live practice = if @place is :practice(practice, _) { some(practice) } else { none }
 pub live is_playing = @place.pace() == :playing
 
 pub live direction = match @player {
-  :you => if @grips.is_empty() { Direction.pull } else { Direction.push }
+  :you => @steered
   :old_hand if @performance.ending() is none => @performance.planned_direction()
   :old_hand => @performance.bellows.direction
 }
@@ -94,6 +91,10 @@ pub fn resume() {
   @place.set_pace(:playing)
 }
 
+pub fn toggle_pause() {
+  if @place.pace() == :paused { resume() } else { pause() }
+}
+
 pub fn offer_practice() {
   is_after_dance = @place is :result(_)
   bars = if is_after_dance {
@@ -127,32 +128,10 @@ pub fn stop_watching() {
   }
 }
 
-// The tune first catches up to the event, so that a turn lands when it was made and not at a frame.
-pub fn hold(grip: Grip, time: F64) {
-  // A held key's repeats aren't turns, and would hurry the tune through a freeze.
-  if @grips.has(grip) { return }
+// The ticks up to this time are first played the way that the bellows were going.
+pub fn steer(direction: Direction, time: F64) {
   catch_up(time)
-  @grips.push(grip)
-}
-
-pub fn let_go(grip: Grip, time: F64) {
-  catch_up(time)
-  @grips.retain(other => other != grip)
-}
-
-// For when an open list or the browser's menu takes the input. A release there is never reported.
-pub fn let_go_of_all(time: F64) {
-  catch_up(time)
-  @grips = []
-}
-
-// A release in another window is never reported.
-task pause_when_away {
-  loop {
-    await Window.wait_for(["blur", "visibilitychange"])
-    pause()
-    @grips = []
-  }
+  @steered = direction
 }
 
 task keep_time {
