@@ -1,7 +1,7 @@
 import test_tabs { BrowserTab, becomes_true, css, open_tab, wait }
 
 import ./driving {
-  Earpiece, best_strokes, by_turns, catch_up, choose_bars, count_in, gauges, open, open_phone,
+  Earpiece, waltz_route, by_turns, catch_up, choose_bars, count_in, gauges, open, open_phone,
   open_waltz, play,
 }
 
@@ -38,7 +38,7 @@ test "the best strokes earn three stars" {
   set_time_limit(3m)
   tab = open_waltz()
   count_in(tab)
-  play(tab, best_strokes)
+  play(tab, waltz_route)
   wait(2s)
   expect tab.is_visible("They’ll talk of it for years")
   expect tab.texts(css(".earned b"))
@@ -113,7 +113,7 @@ test "breaking the last two strokes in the middle costs the star for water" {
   set_time_limit(3m)
   tab = open_waltz()
   count_in(tab)
-  play(tab, best_strokes.first_bytes(168) + "^^^^^^v^^^^^vvvvvv^vvvvv")
+  play(tab, waltz_route.first_bytes(168) + "^^^^^^v^^^^^vvvvvv^vvvvv")
   wait(2s)
   expect tab.is_visible("A fine dance")
   expect tab.texts(css(".goals li:not(.earned) b")) == ["326 pints pumped"]
@@ -133,7 +133,7 @@ test "the right notes aren't enough if every stroke is broken" {
   tab = open_waltz()
   count_in(tab)
   for i in 0..66 {
-    (key_is_down, twitch) = (best_strokes[i] == 'v', 10ms)
+    (key_is_down, twitch) = (waltz_route[i] == 'v', 10ms)
     if key_is_down { tab.key_down("space") }
     wait(270ms - twitch)
     if key_is_down { tab.key_up("space") } else { tab.key_down("space") }

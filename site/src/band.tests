@@ -1,6 +1,6 @@
 import test_tabs { wait }
 
-import ./driving { Earpiece, best_strokes, count_in, open_waltz, play }
+import ./driving { Earpiece, waltz_route, count_in, open_waltz, play }
 import ./speaker { Hand }
 
 with test_tabs, Speaker = Earpiece {}
@@ -31,7 +31,7 @@ test "every note of a whole tune reaches the speaker on time, and so does every 
   set_time_limit(3m)
   tab = open_waltz()
   count_in(tab)
-  play(tab, best_strokes)
+  play(tab, waltz_route)
 
   notes = Gig(:waltz, 2).notes
   expect struck(:right).flat_map(reeds => reeds) == notes.map(note => note.pitch.midi)

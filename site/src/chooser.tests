@@ -1,7 +1,7 @@
 import test_tabs { css, wait }
 
 import ./driving {
-  Earpiece, best_strokes, choice, choose_bars, count_in, is_pushing, open_waltz, play,
+  Earpiece, waltz_route, choice, choose_bars, count_in, is_pushing, open_waltz, play,
 }
 import ./speaker { Speaker }
 
@@ -19,7 +19,7 @@ test "a lost dance suggests its worst bars, and its drawing stays while they're 
   set_time_limit(3m)
   tab = open_waltz()
   count_in(tab)
-  play(tab, best_strokes.first_bytes(60))
+  play(tab, waltz_route.first_bytes(60))
   wait(8s)
   expect tab.is_visible("The last dancer went home")
   drawn = tab.texts(css("figcaption span"))
@@ -34,7 +34,7 @@ test "a dance with every note right suggests its last four bars" {
   set_time_limit(3m)
   tab = open_waltz()
   count_in(tab)
-  play(tab, best_strokes)
+  play(tab, waltz_route)
   wait(2s)
   tab.click("Practise")
   expect choice(tab) == "29 to 32, three_quarters"

@@ -24,13 +24,13 @@ const second_register = Pitch.f_sharp5
 
 const most_drafts = 2000
 
-// Writes melodies until one has a playable plan.
+// Writes melodies until one has a playable route.
 pub fn compose(dance: Dance, mode: Mode, edit rng: Rng) -> Tune {
   for _ in 0..most_drafts {
     var composer = Composer { dance, mode, rng: random.new(rng.next()), last: mode.tonic }
     steps = composer.melody()
-    plan = planner.best_plan(steps) else continue
-    if Tune.checked(steps, plan) is some(tune) { return tune }
+    route = planner.best_route(steps) else continue
+    if Tune.checked(steps, route) is some(tune) { return tune }
   }
 
   panic("none of {most_drafts} drafts could be played")

@@ -39,7 +39,7 @@ test "drafts are playable often enough that the composer won't run out" {
   var composer = Composer { dance, mode, rng: random.new(7), last: mode.tonic }
   var playable = 0
   for _ in 0..100 {
-    if planner.best_plan(composer.melody()) is not none { playable += 1 }
+    if planner.best_route(composer.melody()) is not none { playable += 1 }
   }
 
   expect playable >= 5

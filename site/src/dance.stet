@@ -5,7 +5,7 @@ import ./bellows { ticks_per_step }
 // - `tick_micros` is how long a tick lasts.
 // - `beat`, `cell` and `bar` are lengths in steps, and `counts` is the beats in the count-in.
 // - `easing` is the percentage of chord changes that are led by a note that goes either way.
-// - `demand` is the percentage of the best plan's water that it takes to stay ahead of the sea.
+// - `demand` is the percentage of the best route's water that it takes to stay ahead of the sea.
 pub table Dance | title: Str | meter: Str | tick_micros: Int | beat: Int | cell: Int | bar: Int
     | counts: Int | easing: Int | demand: Int {
   waltz | "Waltz" | "3/4" | 4500 | 2 | 6 | 6 | 3 | 100 | 50

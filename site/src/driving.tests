@@ -35,8 +35,8 @@ pub fn open_phone(width: Int, height: Int, address: Str = "/") -> BrowserTab {
   tab
 }
 
-// The best plan for that waltz, which lifts 394 pints.
-pub const best_strokes =
+// The old hand's route through that waltz, which lifts 394 pints.
+pub const waltz_route =
   "vv^^^^^^^^vv^^vv^^vvvvvvvvvvvv^^^^^^^^^^vvvvvvvvvv^^^^^^^^^^^^vv^^vvvvvvvvvvvv^^^^^vvvvv"
     + "^^^^^^^^^^^^vvvvvvvvv^^^^^vvvv^^^^^^^^vvvvvvvvvv^^vvvv^^^^^^^^vvvvvv^^^^^vvvvvvv^^^^^^^^^^^^vvvvvvvvvvvv"
 

@@ -37,46 +37,46 @@ pub type Gig {
   pub readonly number: Number,
   pub readonly title: Text,
   pub readonly mode: Mode,
-  // Whether the tune is played twice through. If so, the notes and the model cover both times.
+  // Whether the tune is played twice through. If so, its notes and its route cover both times.
   pub readonly is_twice: Bool = false,
   pub readonly notes: List<Note>,
-  // How the tune goes when it's played by its plan. The page calls this player the old hand.
-  pub readonly model: Performance,
+  // The old hand's playing: the whole tune by its route, on time.
+  pub readonly old_hand: Performance,
 }
   // The sea does come in, and yet the dance can be finished without a slip.
-  claim @model.leak > 0 and @model.ending() == :finished
-  claim @model.silent_ticks == 0 and every verdict in @model.verdicts { verdict == :right }
+  claim @old_hand.leak > 0 and @old_hand.ending() == :finished
+  claim @old_hand.silent_ticks == 0 and every verdict in @old_hand.verdicts { verdict == :right }
 
   // It can be finished without perfect timing too.
-  claim has_leeway(@model, @dance)
+  claim has_leeway(@old_hand, @dance)
 
-// Whether the plan still reaches the end if every press and release is a little early, or late.
-fn has_leeway(model: Performance, dance: Dance) -> Bool {
-  has_leeway_in_turns(model, dance) and has_leeway_at_start(model, dance)
+// Whether the route still reaches the end if every press and release is a little early, or late.
+fn has_leeway(old_hand: Performance, dance: Dance) -> Bool {
+  has_leeway_in_turns(old_hand, dance) and has_leeway_at_start(old_hand, dance)
 }
 
 // This player takes up the first stroke during the count-in, and so begins it on time.
-fn has_leeway_in_turns(model: Performance, dance: Dance) -> Bool {
-  opening = model.tune.plan[0]
-  finishes_with_lag(model, dance, -leeway_micros, opening)
-    and finishes_with_lag(model, dance, leeway_micros, opening)
+fn has_leeway_in_turns(old_hand: Performance, dance: Dance) -> Bool {
+  opening = old_hand.tune.route[0]
+  finishes_with_lag(old_hand, dance, -leeway_micros, opening)
+    and finishes_with_lag(old_hand, dance, leeway_micros, opening)
 }
 
 // This one holds nothing during the count-in, and is late with the first press too.
-fn has_leeway_at_start(model: Performance, dance: Dance) -> Bool {
-  finishes_with_lag(model, dance, leeway_micros, :pull)
+fn has_leeway_at_start(old_hand: Performance, dance: Dance) -> Bool {
+  finishes_with_lag(old_hand, dance, leeway_micros, :pull)
 }
 
-// The bellows go the `opening` way until the player takes up the plan.
-fn finishes_with_lag(model: Performance, dance: Dance, micros: Int, opening: Direction) -> Bool {
-  plan = model.tune.plan
+// The bellows go the `opening` way until the player takes up the route.
+fn finishes_with_lag(old_hand: Performance, dance: Dance, micros: Int, opening: Direction) -> Bool {
+  route = old_hand.tune.route
 
   // A turn counts for the whole of the tick that it's made in.
   lag = micros.floor_div(dance.tick_micros)
-  var trial = Performance(model.tune, model.leak)
+  var trial = Performance(old_hand.tune, old_hand.leak)
   while trial.ending() is none {
     step = (trial.tick - lag).floor_div(ticks_per_step)
-    trial.play(if step < 0 { opening } else { plan[min(step, plan.size - 1)] })
+    trial.play(if step < 0 { opening } else { route[min(step, route.size - 1)] })
   }
 
   trial.ending() == :finished
@@ -92,14 +92,14 @@ pub fn Gig.new(dance: Dance, number: Number) -> Gig {
     leak = (brim - starting_depth + best * dance.demand / 100) / tune.ticks()
     if best < least_drops_per_step * tune.steps.size or leak <= 0 { continue }
 
-    // If a tune's long strokes all come late, even its plan may be flooded before it reaches them,
+    // If a tune's long strokes all come late, even its route may be flooded before it reaches them,
     // and another is drafted. But if only a late first press floods it, the leak is eased by as
     // little as will do, since another draft would change the melody that a link names.
     for eased in reverse 1..=leak {
-      model = rehearse(tune, eased)
-      if model.ending() != :finished or not has_leeway_in_turns(model, dance) { break }
-      if has_leeway_at_start(model, dance) {
-        return Gig { dance, number, title, mode, notes: tune.notes(), model }
+      old_hand = rehearse(tune, eased)
+      if old_hand.ending() != :finished or not has_leeway_in_turns(old_hand, dance) { break }
+      if has_leeway_at_start(old_hand, dance) {
+        return Gig { dance, number, title, mode, notes: tune.notes(), old_hand }
       }
     }
   }
@@ -113,19 +113,19 @@ pub fn Gig.twice_through(self) -> Gig? {
       and twice.number == @number
       and twice.title == @title
       and twice.mode == @mode
-      and twice.model.tune.steps == @model.tune.steps + @model.tune.steps
-      and twice.model.leak == @model.leak
+      and twice.old_hand.tune.steps == @old_hand.tune.steps + @old_hand.tune.steps
+      and twice.old_hand.leak == @old_hand.leak
   }
 
-  // A plan needn't end with the air that it began with, so it can't simply be repeated.
-  steps = @model.tune.steps + @model.tune.steps
+  // A route needn't end with the air that it began with, so it can't simply be repeated.
+  steps = @old_hand.tune.steps + @old_hand.tune.steps
 
-  // The plan that lifts the most may lift it too late, where one that heeds the leak gets through.
-  for heeded in [0, @model.leak] {
-    tune = try Tune.checked(steps, try planner.best_plan(steps, leak: heeded))
-    model = rehearse(tune, @model.leak)
-    if model.ending() == :finished and has_leeway(model, @dance) {
-      return Gig { ..self, is_twice: true, notes: tune.notes(), model }
+  // The route that lifts the most may lift it too late, where one that heeds the leak gets through.
+  for heeded in [0, @old_hand.leak] {
+    tune = try Tune.checked(steps, try planner.best_route(steps, leak: heeded))
+    old_hand = rehearse(tune, @old_hand.leak)
+    if old_hand.ending() == :finished and has_leeway(old_hand, @dance) {
+      return Gig { ..self, is_twice: true, notes: tune.notes(), old_hand }
     }
   }
 
@@ -133,14 +133,16 @@ pub fn Gig.twice_through(self) -> Gig? {
 }
 
 pub fn Gig.begin(self) -> Performance {
-  // The player gets the very tune and leak that the plan was checked against.
-  claim identical(result.tune, @model.tune) and result.leak == @model.leak and result.tick == 0
+  // The player gets the very tune and leak that the route was checked against.
+  claim identical(result.tune, @old_hand.tune)
+    and result.leak == @old_hand.leak
+    and result.tick == 0
   claim result.is_on_route() and result.pumped == 0 and result.verdicts.is_empty()
 
-  Performance(@model.tune, @model.leak)
+  Performance(@old_hand.tune, @old_hand.leak)
 }
 
-pub fn Gig.bar_count(self) -> Int { @model.tune.steps.size / @dance.bar }
+pub fn Gig.bar_count(self) -> Int { @old_hand.tune.steps.size / @dance.bar }
 
 pub type Star = finish | melody | water
 
@@ -148,13 +150,13 @@ pub type Star = finish | melody | water
 pub fn Gig.notes_for_star(self) -> Int { (@notes.size * 95).ceil_div(100) }
 
 // The third takes 90% of the old hand's whole pints, rounded down to a whole pint.
-pub fn Gig.pints_for_star(self) -> Int { pints(@model.pumped) * 90 / 100 }
+pub fn Gig.pints_for_star(self) -> Int { pints(@old_hand.pumped) * 90 / 100 }
 
 pub fn Gig.stars(self, performance: Performance) -> List<Star> {
   spec is_finished = performance.ending() == :finished
   spec right_notes = performance.verdicts.count(verdict => verdict == :right)
   spec own_pints = performance.pumped / drops_per_pint
-  spec old_hands_pints = @model.pumped / drops_per_pint
+  spec old_hands_pints = @old_hand.pumped / drops_per_pint
   claim result.has(:finish) == is_finished
   claim result.has(:melody) == (is_finished and right_notes * 100 >= @notes.size * 95)
 

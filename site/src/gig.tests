@@ -13,7 +13,7 @@ fn alternate(performance: Performance, steps: Int) -> Direction {
   if (performance.step() + steps / 2) / steps % 2 == 0 { :pull } else { :push }
 }
 
-// A newcomer doesn't plan. They turn for the next marked note when it's almost on them, or when
+// A newcomer doesn't look far. They turn for the next marked note when it's almost on them, or when
 // they're about to run out of air.
 fn newcomer(performance: Performance) -> Direction {
   direction = performance.bellows.direction
@@ -25,21 +25,21 @@ fn newcomer(performance: Performance) -> Direction {
   if performance.bellows.room(direction) < 20 { direction.reversed() } else { direction }
 }
 
-test "any number gives a gig whose plan earns every star" (dance: Dance, number: Number) {
+test "any number gives a gig whose route earns every star" (dance: Dance, number: Number) {
   set_time_limit(120s)
   gig = Gig(dance, number)
-  performance = play_through(gig, it => it.planned_direction())
+  performance = play_through(gig, it => it.route_direction())
   expect gig.stars(performance) == Star.all
   expect performance.right_notes() == gig.notes.size
 }
 
 fn with_lag(gig: Gig, ms: Int) -> Performance {
   lag = ms * 1000 / gig.dance.tick_micros
-  plan = gig.model.tune.plan
-  play_through(gig, it => plan[((it.tick - lag) / 60).clamp(0, plan.size - 1)])
+  route = gig.old_hand.tune.route
+  play_through(gig, it => route[((it.tick - lag) / 60).clamp(0, route.size - 1)])
 }
 
-test "following the plan 60 ms early or late still earns every star" {
+test "following the route 60 ms early or late still earns every star" {
   gig = Gig(each(Dance.all), each(1..=4))
   expect gig.stars(with_lag(gig, each(-60, 60))) == Star.all
 }
@@ -75,26 +75,26 @@ test "the stars for notes and for water are earned apart" {
 
   // A twitch now and then is too short to spoil a note, but it breaks a stroke in two.
   twitchy = play_through(gig, it => {
-    if it.tick % 1500 == 0 { it.planned_direction().reversed() } else { it.planned_direction() }
+    if it.tick % 1500 == 0 { it.route_direction().reversed() } else { it.route_direction() }
   })
 
   expect gig.stars(twitchy) == [:finish, :melody]
 
-  // The plan played a step late lifts as much, but it spoils too many notes.
-  plan = gig.model.tune.plan
-  expect gig.stars(play_through(gig, it => plan[max(0, it.step() - 1)])) == [:finish, :water]
+  // The route played a step late lifts as much, but it spoils too many notes.
+  route = gig.old_hand.tune.route
+  expect gig.stars(play_through(gig, it => route[max(0, it.step() - 1)])) == [:finish, :water]
 }
 
-// Follows the plan, but goes the other way at these ticks.
+// Follows the route, but goes the other way at these ticks.
 fn with_twitches(gig: Gig, ticks: [Int]) -> Performance {
   play_through(gig, it => {
-    if ticks.has(it.tick) { it.planned_direction().reversed() } else { it.planned_direction() }
+    if ticks.has(it.tick) { it.route_direction().reversed() } else { it.route_direction() }
   })
 }
 
 test "90% of 526 pints is rounded down, so 473 earn the star for water and 472 don't" {
   gig = Gig(:waltz, 3)
-  expect pints(gig.model.pumped) == 526
+  expect pints(gig.old_hand.pumped) == 526
 
   enough = with_twitches(gig, [900, 1500])
   expect pints(enough.pumped) == 473 and gig.stars(enough) == Star.all
@@ -107,14 +107,14 @@ fn twice(dance: Dance, number: Number) -> Gig {
   Gig(dance, number).twice_through() else panic("that tune can't be played twice")
 }
 
-test "twice through has every note again, and a plan that earns every star" (
+test "twice through has every note again, and a route that earns every star" (
   dance: Dance,
   number: Number,
 ) {
   set_time_limit(120s)
   once = Gig(dance, number)
   gig = once.twice_through() else return
-  length = once.model.tune.steps.size
+  length = once.old_hand.tune.steps.size
   expect gig.notes == once.notes + once.notes.map(it => Note { ..it, start: it.start + length })
   expect gig.bar_count() == 2 * once.bar_count()
   for ms in [-60, 0, 60] { expect gig.stars(with_lag(gig, ms)) == Star.all }
@@ -127,7 +127,7 @@ test "the tunes that are offered first can all be played twice" {
 
 test "the stars for twice through go by both times" {
   gig = twice(:waltz, 5)
-  expect (gig.notes.size, pints(gig.model.pumped)) == (196, 1154)
+  expect (gig.notes.size, pints(gig.old_hand.pumped)) == (196, 1154)
   expect (gig.notes_for_star(), gig.pints_for_star()) == (187, 1038)
 }
 
@@ -136,19 +136,19 @@ test "a tune isn't played twice if it would run out of air, flood, or flood a la
   expect Gig(dance, number).twice_through() is none
 }
 
-test "a tune is still played twice if only a more careful plan outlasts the flood" {
+test "a tune is still played twice if only a more careful route outlasts the flood" {
   gig = twice(:reel, each(263, 1311))
-  steps = gig.model.tune.steps
-  greedy = Tune.checked(steps, planner.best_plan(steps) else []) else panic("it has a plan")
-  expect not has_leeway(rehearse(greedy, gig.model.leak), :reel)
+  steps = gig.old_hand.tune.steps
+  greedy = Tune.checked(steps, planner.best_route(steps) else []) else panic("it has a route")
+  expect not has_leeway(rehearse(greedy, gig.old_hand.leak), :reel)
   for ms in [-60, 0, 60] { expect gig.stars(with_lag(gig, ms)) == Star.all }
 }
 
 // The player starts with nothing held, and makes each of the route's presses and releases this many
 // milliseconds late. As on the page, a tick goes the way that's held when it ends.
-fn by_hand(model: Performance, dance: Dance, ms: Int) -> Performance {
-  var performance = Performance(model.tune, model.leak), held = Direction.pull
-  for step, direction in model.tune.plan {
+fn by_hand(old_hand: Performance, dance: Dance, ms: Int) -> Performance {
+  var performance = Performance(old_hand.tune, old_hand.leak), held = Direction.pull
+  for step, direction in old_hand.tune.route {
     made_at = step * ticks_per_step * dance.tick_micros + ms * 1000
     while performance.ending() is none and (performance.tick + 1) * dance.tick_micros <= made_at {
       performance.play(held)
@@ -168,8 +168,8 @@ test "a route that only just outlasts the flood earns every star with its first 
   )
 
   gig = Gig(dance, number)
-  expect gig.title == title and pints(gig.model.pumped) == lifted
-  late = by_hand(gig.model, dance, 60)
+  expect gig.title == title and pints(gig.old_hand.pumped) == lifted
+  late = by_hand(gig.old_hand, dance, 60)
   expect late.right_notes() == notes and gig.stars(late) == Star.all
 }
 
@@ -177,11 +177,11 @@ test "a leak is eased by as little as will do, and stays eased twice through" {
   (dance, number, usual) =
     each((Dance.reel, 117, 100), (Dance.jig, 58434, 131), (Dance.polka, 98584, 86))
   gig = Gig(dance, number)
-  expect gig.model.leak < usual and by_hand(gig.model, dance, 60).ending() == :finished
-  expect by_hand(rehearse(gig.model.tune, gig.model.leak + 1), dance, 60).ending() == :flooded
+  expect gig.old_hand.leak < usual and by_hand(gig.old_hand, dance, 60).ending() == :finished
+  expect by_hand(rehearse(gig.old_hand.tune, gig.old_hand.leak + 1), dance, 60).ending() == :flooded
   if gig.twice_through() is some(longer) {
-    expect longer.model.leak == gig.model.leak
-    expect by_hand(longer.model, dance, 60).ending() == :finished
+    expect longer.old_hand.leak == gig.old_hand.leak
+    expect by_hand(longer.old_hand, dance, 60).ending() == :finished
   }
 }
 
@@ -192,11 +192,11 @@ test "reel no. 8712 and the four like it play once, since the old hand tries onl
 test "a route that floods a late player only the second time through isn't offered twice" {
   once = Gig(:reel, 241)
   expect once.title == "Granny Doyle’s Sodden Kettle"
-  expect (once.model.right_notes(), pints(once.model.pumped)) == (212, 431)
-  expect once.model.depth * 100 / brim == 60
+  expect (once.old_hand.right_notes(), pints(once.old_hand.pumped)) == (212, 431)
+  expect once.old_hand.depth * 100 / brim == 60
 
   gig = once.twice_through() else return
-  late = by_hand(gig.model, :reel, 60)
+  late = by_hand(gig.old_hand, :reel, 60)
   expect late.ending() == :finished and late.right_notes() == 424
 }
 
@@ -211,11 +211,11 @@ test "whatever passes the check of the flood can be finished by hand, up to 60 m
 ) {
   set_time_limit(120s)
   once = Gig(dance, number)
-  var model = (if is_twice { once.twice_through() else once } else { once }).model
+  var old_hand = (if is_twice { once.twice_through() else once } else { once }).old_hand
   for rise in [64, 32, 16, 8, 4, 2, 1] {
-    harder = rehearse(model.tune, model.leak + rise)
-    if harder.ending() == :finished and has_leeway(harder, dance) { model = harder }
+    harder = rehearse(old_hand.tune, old_hand.leak + rise)
+    if harder.ending() == :finished and has_leeway(harder, dance) { old_hand = harder }
   }
 
-  for ms in [-60, between, 60] { expect by_hand(model, dance, ms).ending() == :finished }
+  for ms in [-60, between, 60] { expect by_hand(old_hand, dance, ms).ending() == :finished }
 }

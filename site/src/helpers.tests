@@ -25,5 +25,5 @@ pub fn strokes(arrows: Str) -> List<Direction> {
 }
 
 pub fn tune_of(letters: Str, arrows: Str) -> Tune {
-  Tune.checked(melody(letters), strokes(arrows)) else panic("that plan doesn't play that melody")
+  Tune.checked(melody(letters), strokes(arrows)) else panic("that route doesn't play that melody")
 }

@@ -1,6 +1,6 @@
 import test_tabs { css, open_tab, wait }
 
-import ./driving { Earpiece, best_strokes, count_in, open_waltz, play }
+import ./driving { Earpiece, waltz_route, count_in, open_waltz, play }
 import ./speaker { Speaker }
 
 with test_tabs, Speaker = Earpiece {}
@@ -36,7 +36,7 @@ test "stars outlast a reload and a worse try, and lead on to the next dance" {
   set_time_limit(3m)
   tab = open_waltz()
   count_in(tab)
-  play(tab, best_strokes)
+  play(tab, waltz_route)
   wait(2s)
   count_in(tab, "Play it again")
   wait(8s)
@@ -46,7 +46,7 @@ test "stars outlast a reload and a worse try, and lead on to the next dance" {
   expect tab.count(css("[aria-label='0 of 3 stars']")) == 4
 
   count_in(tab)
-  play(tab, best_strokes)
+  play(tab, waltz_route)
   wait(2s)
   tab.click("On to the march")
   expect tab.is_visible("Play") and tab.address() == "/?dance=march&tune=105"

@@ -18,33 +18,34 @@ pub type Passage {
   // The notes of the tune that come before it.
   pub readonly notes_before: Int,
   // The old hand's lap.
-  pub readonly model: Performance,
+  pub readonly old_hand: Performance,
 }
   // A lap starts as the old hand gets there, with a full floor and nothing counted.
   claim @opening.is_on_route() and @opening.crowd.dancers == 8
   claim @opening.pumped == 0 and @opening.verdicts.is_empty()
 
   // The old hand's lap is flawless, and lifts what that stretch of the whole tune does.
-  claim @model.silent_ticks == 0 and every verdict in @model.verdicts { verdict == :right }
-  claim identical(@model.tune, @opening.tune) and @model.has_kept_route(@opening)
+  claim @old_hand.silent_ticks == 0 and every verdict in @old_hand.verdicts { verdict == :right }
+  claim identical(@old_hand.tune, @opening.tune) and @old_hand.has_kept_route(@opening)
 
   // A lap takes some time, and so it can't miss its end.
-  claim @opening.tick < @model.tick
+  claim @opening.tick < @old_hand.tick
 
 pub fn Passage.new(gig: Gig, bars: Bars) -> Passage {
   require bars.last <= gig.bar_count()
   claim result.bars == bars
-  claim identical(result.opening.tune, gig.model.tune) and result.opening.leak == gig.model.leak
+  claim identical(result.opening.tune, gig.old_hand.tune)
+    and result.opening.leak == gig.old_hand.leak
   claim result.opening.tick == (bars.first - 1) * gig.dance.bar * 60
-  claim result.model.tick == bars.last * gig.dance.bar * 60
+  claim result.old_hand.tick == bars.last * gig.dance.bar * 60
 
   var lead_up = gig.begin()
-  lead_up.follow_plan(until: (bars.first - 1) * gig.dance.bar_ticks())
+  lead_up.follow_route(until: (bars.first - 1) * gig.dance.bar_ticks())
   opening = lead_up.taken_over()
-  var model = opening
-  model.follow_plan(until: bars.last * gig.dance.bar_ticks())
-  Passage { bars, opening, notes_before: lead_up.verdicts.size, model }
+  var old_hand = opening
+  old_hand.follow_route(until: bars.last * gig.dance.bar_ticks())
+  Passage { bars, opening, notes_before: lead_up.verdicts.size, old_hand }
 }
 
 // A lap can't be lost, so nothing ends it but its last bar.
-pub fn Passage.is_played(self, lap: Performance) -> Bool { lap.tick == @model.tick }
+pub fn Passage.is_played(self, lap: Performance) -> Bool { lap.tick == @old_hand.tick }

@@ -33,7 +33,7 @@ test "bar 5 starts half open, six eighth notes into a push, with nothing counted
 
   lap = played(passage, "vvvvvv ^^^^^^ ^^^^vv vvvvvv")
   expect passage.is_played(lap) and figures(lap) == "13 of 13, 73 pints"
-  expect lap == passage.model
+  expect lap == passage.old_hand
 }
 
 test "keeping to the stroke carries it on, and turning starts a new one" {
@@ -54,7 +54,7 @@ test "a full cellar can be pumped down again, and an empty floor won back" {
 
   var shallowest = brim
   while not passage.is_played(lap) {
-    lap.play(lap.planned_direction())
+    lap.play(lap.route_direction())
     shallowest = min(shallowest, lap.depth)
   }
 
@@ -64,7 +64,7 @@ test "a full cellar can be pumped down again, and an empty floor won back" {
 // The whole tune as the old hand plays it, at each bar line.
 fn at_bar_lines(gig: Gig) -> List<Performance> {
   var whole = gig.begin(), moments = List<Performance>()
-  for step, direction in gig.model.tune.plan {
+  for step, direction in gig.old_hand.tune.route {
     if step % gig.dance.bar == 0 { moments.push(whole) }
     for _ in 0..60 { whole.play(direction) }
   }
@@ -80,7 +80,7 @@ test "any passage goes as it does in the whole tune" (
   set_time_limit(120s)
   gig = Gig(dance, number)
   moments = at_bar_lines(gig)
-  expect moments.size == gig.bar_count() + 1 and moments.last() == gig.model
+  expect moments.size == gig.bar_count() + 1 and moments.last() == gig.old_hand
 
   (one, other) = (Int(ends.0) % gig.bar_count() + 1, Int(ends.1) % gig.bar_count() + 1)
   bars = Bars { first: min(one, other), last: max(one, other) }
@@ -88,11 +88,12 @@ test "any passage goes as it does in the whole tune" (
   (before, after) = (moments[bars.first - 1], moments[bars.last])
   expect passage.opening.bellows == before.bellows and passage.opening.depth == before.depth
   expect passage.opening.crowd.dancers == 8
-  expect passage.model.pumped == after.pumped - before.pumped and passage.model.silent_ticks == 0
+  expect passage.old_hand.pumped == after.pumped - before.pumped
+    and passage.old_hand.silent_ticks == 0
 
   bar_of = gig.notes.map(note => note.start / dance.bar + 1)
   expect passage.notes_before == bar_of.count(bar => bar < bars.first)
-  expect passage.model.right_notes() == bar_of.count(bar => bars.first <= bar <= bars.last)
+  expect passage.old_hand.right_notes() == bar_of.count(bar => bars.first <= bar <= bars.last)
 }
 
 // So a passage has only whole notes, whatever the tune.

@@ -4,7 +4,7 @@ import ./cellar { Depth, brim, depth_after, starting_depth }
 import ./chart { Direction, Key, Pitch, finger, offers }
 import ./crowd { Crowd, Hearing, Verdict, full_floor }
 import ./route
-import ./tune { Tune, plan_has_room, planned_air }
+import ./tune { Tune, route_has_room, route_air }
 
 pub type Ending = finished | flooded | deserted
 
@@ -181,27 +181,27 @@ fn Performance.judge_note(edit self) {
   @hearing = Hearing {}
 }
 
-// The direction that the tune's own plan takes at the next tick.
-pub fn Performance.planned_direction(self) -> Direction { @tune.plan[@step()] }
+// The direction that the tune's own route takes at the next tick.
+pub fn Performance.route_direction(self) -> Direction { @tune.route[@step()] }
 
 // The bellows and the flood are as the old hand has them at this tick, and there's been no slip.
 pub spec fn Performance.is_on_route(self) -> Bool {
-  @bellows.air == planned_air(@tune, @tick)
+  @bellows.air == route_air(@tune, @tick)
     and @bellows.direction == route.direction_after(@tune, @tick)
     and @bellows.travel == route.travel_after(@tune, @tick)
     and @depth == route.flood_after(@tune, @leak, @tick)
     and @is_flawless()
 }
 
-pub fn Performance.follow_plan(edit self, until: Int) {
+pub fn Performance.follow_route(edit self, until: Int) {
   proved require @tick <= until <= @tune.ticks()
   claim @tick == until and identical(@tune, old @tune) and @leak == old @leak
   claim if (old self).is_on_route() { @has_kept_route(old self) }
 
   while @tick < until {
-    // The plan has room for this tick, so it sounds.
-    proof plan_has_room(@tune, @tick)
-    @play(@planned_direction())
+    // The route has room for this tick, so it sounds.
+    proof route_has_room(@tune, @tick)
+    @play(@route_direction())
   }
 }
 
@@ -234,7 +234,7 @@ pub fn Performance.taken_over(self) -> Performance {
   }
 }
 
-// Plays the tune by its plan. This ties the check of a tune to the game itself.
+// Plays the tune by its route. This ties the check of a tune to the game itself.
 pub fn rehearse(tune: Tune, leak: Size) -> Performance {
   claim identical(result.tune, tune) and result.leak == leak
   claim result.tick == tune.ticks() or result.depth == brim
@@ -244,11 +244,11 @@ pub fn rehearse(tune: Tune, leak: Size) -> Performance {
   var rehearsal = Performance(tune, leak)
   while rehearsal.ending() is none {
     invariant identical(rehearsal.tune, tune) and rehearsal.leak == leak and rehearsal.is_flawless()
-    invariant rehearsal.bellows.air == planned_air(tune, rehearsal.tick)
+    invariant rehearsal.bellows.air == route_air(tune, rehearsal.tick)
 
-    // The plan has room for this tick, so it sounds.
-    proof plan_has_room(tune, rehearsal.tick)
-    rehearsal.play(rehearsal.planned_direction())
+    // The route has room for this tick, so it sounds.
+    proof route_has_room(tune, rehearsal.tick)
+    rehearsal.play(rehearsal.route_direction())
   }
 
   rehearsal

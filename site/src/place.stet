@@ -2,7 +2,7 @@
 import ./performance { Performance }
 import ./practice { Practice }
 
-// The old hand plays by the tune's own plan.
+// The old hand plays by the tune's own route.
 pub type Player = you | old_hand
 
 pub type Pace = playing | paused

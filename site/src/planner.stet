@@ -1,4 +1,4 @@
-// Searches for the strokes that play a melody and lift the most water. This only proposes a plan,
+// Searches for the strokes that play a melody and lift the most water. This only proposes a route,
 // and Tune.checked decides whether it's playable.
 import ./bellows { capacity_steps, priming_ticks, starting_air, stroke_yield, ticks_per_step }
 import ./chart { Direction, needed_direction }
@@ -28,20 +28,20 @@ fn Turn.after(self, length: Int) -> Turn {
 
 // Returns none if every way to play the melody runs out of air or turns too fast. Given a leak, it
 // puts keeping the flood low before lifting the most.
-pub fn best_plan(steps: [Step], leak: Size = 0) -> List<Direction>? {
+pub fn best_route(steps: [Step], leak: Size = 0) -> List<Direction>? {
   choices = weigh_turns(steps.map(step => needed_direction(step.pitch)), leak)
   var turn = try Direction.all
     .map(direction => Turn { step: 0, air: starting_air / ticks_per_step, direction })
     .max_by(opening => choices.at(opening)?.merit() else (Int.min_value(), 0))
 
-  var plan = List<Direction>()
+  var route = List<Direction>()
   while turn.step < steps.size {
     choice = try choices.at(turn)
-    plan.grow_by(choice.length, turn.direction)
+    route.grow_by(choice.length, turn.direction)
     turn = turn.after(choice.length)
   }
 
-  plan
+  route
 }
 
 fn Choices.at(self, turn: Turn) -> Choice? { @by_turn[turn.index()] }

@@ -25,9 +25,9 @@ pub fn Practice.end_lap(edit self, played: Performance, is_own: Bool) {
   @last_lap = Score {
     lap: if is_own { @lap } else { none },
     right_notes: played.right_notes(),
-    notes: @passage.model.verdicts.size,
+    notes: @passage.old_hand.verdicts.size,
     pints: pints(played.pumped),
-    old_hands_pints: pints(@passage.model.pumped),
+    old_hands_pints: pints(@passage.old_hand.pumped),
   }
 
   if is_own { @lap += 1 }

@@ -2,7 +2,7 @@ import test_tabs { BrowserTab, css, open_tab, wait }
 
 import ./dance { Dance }
 import ./driving {
-  Earpiece, best_strokes, catch_up, choice, choose_bars, count_in, gauges, is_pushing, last_lap,
+  Earpiece, waltz_route, catch_up, choice, choose_bars, count_in, gauges, is_pushing, last_lap,
   numbers, open, open_waltz, play, wait_steps,
 }
 import ./gig { Gig }
@@ -109,7 +109,7 @@ test "a lap can't be lost, and ends with no applause or wave" {
 test "a flawless lap of the whole tune earns no stars" {
   set_time_limit(3m)
   tab = start_practising(1, 32)
-  play(tab, best_strokes)
+  play(tab, waltz_route)
   expect last_lap(tab) == "Lap 1: 96 of 96 notes 394 pints, old hand 394"
   expect Speaker.make.calls.all(call => call.args.effect is :count | :stomp)
   tab.click("Stop practising")
@@ -172,7 +172,7 @@ test "after a slow, paused and restarted practice, Play is the whole tune at ful
 
   count_in(tab)
   expect tab.count(css(".count-in")) == 0 and gauges(tab) == ["50%", "8 of 8", "0", "0 of 0"]
-  play(tab, best_strokes)
+  play(tab, waltz_route)
   wait(2s)
   expect tab.texts(css(".earned b"))
     == ["Played to the end", "96 of 96 notes right", "394 pints pumped"]
@@ -323,5 +323,5 @@ test "the old hand gets through the whole of the longest tunes, on time" {
   expect last_lap(tab) == ""
   wait(1s)
   expect last_lap(tab)
-    == "Old hand: {gig.notes.size} of {gig.notes.size} notes {pints(gig.model.pumped)} pints"
+    == "Old hand: {gig.notes.size} of {gig.notes.size} notes {pints(gig.old_hand.pumped)} pints"
 }

@@ -7,7 +7,7 @@ import ./track
 pub view Review() {
   <div class="review">
     if session.player == :you { <Strokes name="You" performance={session.performance}/> }
-    <Strokes name="The old hand" performance={session.current.model}/>
+    <Strokes name="The old hand" performance={session.current.old_hand}/>
     <BarNumbers/>
   </div>
 }

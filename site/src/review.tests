@@ -1,7 +1,7 @@
 import test_tabs { BrowserTab, css, open_tab, wait }
 
 import ./driving {
-  Earpiece, best_strokes, count_in, gauges, has_no_stars, is_pushing, numbers, open, open_waltz,
+  Earpiece, waltz_route, count_in, gauges, has_no_stars, is_pushing, numbers, open, open_waltz,
   play,
 }
 import ./speaker { Speaker }
@@ -133,7 +133,7 @@ test "chalk marks cost no star" {
   tab = open_waltz()
   tab.click("Chalk marks")
   count_in(tab)
-  play(tab, best_strokes)
+  play(tab, waltz_route)
   wait(2s)
   expect tab.count(css(".goals .earned")) == 3
   expect tab.count(css("[aria-label='3 of 3 stars']")) == 1

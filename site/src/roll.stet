@@ -147,9 +147,9 @@ view NoteColumn(note: Note, verdict: Verdict?, is_left_out: Bool) {
 }
 
 view Chalk() {
-  live route = session.practice?.passage.model else session.current.model
+  live old_hand = session.practice?.passage.old_hand else session.current.old_hand
 
-  <polyline class="chalk" points={track.turns(@route).map(place).join(" ")}/>
+  <polyline class="chalk" points={track.turns(@old_hand).map(place).join(" ")}/>
 }
 
 view StrokeLine(stroke: Stroke) {

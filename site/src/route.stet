@@ -6,7 +6,7 @@ import ./tune { Tune }
 
 // The way that the bellows last moved. They start as if they had been pulled.
 pub spec fn direction_after(tune: Tune, ticks: Int) -> Direction {
-  if ticks <= 0 { :pull } else { tune.plan.get((ticks - 1) / ticks_per_step) else :pull }
+  if ticks <= 0 { :pull } else { tune.route.get((ticks - 1) / ticks_per_step) else :pull }
 }
 
 pub spec fn travel_after(tune: Tune, ticks: Int) -> Int {

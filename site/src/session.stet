@@ -29,7 +29,7 @@ pub live is_playing = @place.pace() == :playing
 
 pub live direction = match @player {
   :you => @steered
-  :old_hand if @performance.ending() is none => @performance.planned_direction()
+  :old_hand if @performance.ending() is none => @performance.route_direction()
   :old_hand => @performance.bellows.direction
 }
 

@@ -15,18 +15,18 @@ test "with none spoiled, they end with the last bar played, or with bar 4" {
 test "letting go after ten good bars suggests 10 to 13, and a flawless dance 29 to 32" {
   gig = Gig(:waltz, 2)
   var performance = gig.begin()
-  performance.follow_plan(until: 10 * 360)
+  performance.follow_route(until: 10 * 360)
   while performance.ending() is none { performance.play(:pull) }
   expect performance.ending() == :deserted
   expect after(gig, performance) == bars(10, 13)
-  expect after(gig, gig.model) == bars(29, 32)
+  expect after(gig, gig.old_hand) == bars(29, 32)
 }
 
 test "a bar counts as played from its first tick" {
   (ticks, last) = each((11 * 360, 11), (11 * 360 + 1, 12))
   gig = Gig(:waltz, 2)
   var performance = gig.begin()
-  performance.follow_plan(until: ticks)
+  performance.follow_route(until: ticks)
   expect after(gig, performance) == bars(last - 3, last)
 }
 
@@ -35,9 +35,9 @@ test "a wrong note counts in its own bar" {
   (step, steps, bar) = each((42, 4, 8), (57, 1, 10))
   gig = Gig(:waltz, 2)
   var performance = gig.begin()
-  performance.follow_plan(until: step * 60)
-  for _ in 0..steps * 60 { performance.play(performance.planned_direction().reversed()) }
-  performance.follow_plan(until: (bar + 1) * 360)
+  performance.follow_route(until: step * 60)
+  for _ in 0..steps * 60 { performance.play(performance.route_direction().reversed()) }
+  performance.follow_route(until: (bar + 1) * 360)
   expect performance.verdicts.count(verdict => verdict != :right) == 1
   expect after(gig, performance) == bars(bar - 3, bar)
 }

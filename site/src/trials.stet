@@ -136,12 +136,12 @@ pub fn lap_goes_as_whole_tune(gig: Gig, bars: Bars) -> Bool {
 
   passage = Passage(gig, bars)
   var whole = gig.begin()
-  whole.follow_plan(until: (bars.first - 1) * gig.dance.bar * ticks_per_step)
+  whole.follow_route(until: (bars.first - 1) * gig.dance.bar * ticks_per_step)
   before = copy whole
-  whole.follow_plan(until: bars.last * gig.dance.bar * ticks_per_step)
+  whole.follow_route(until: bars.last * gig.dance.bar * ticks_per_step)
 
   passage.opening.bellows == before.bellows
     and passage.opening.depth == before.depth
-    and passage.model.pumped == whole.pumped - before.pumped
-    and passage.model.right_notes() == whole.verdicts.size - before.verdicts.size
+    and passage.old_hand.pumped == whole.pumped - before.pumped
+    and passage.old_hand.right_notes() == whole.verdicts.size - before.verdicts.size
 }

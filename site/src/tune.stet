@@ -7,50 +7,50 @@ pub data Step { pitch: Pitch, is_tied: Bool = false }
 
 pub data Note { pitch: Pitch, start: Int, length: Int }
 
-// The plan has a direction for each step.
-pub type Tune { pub readonly steps: List<Step>, pub readonly plan: List<Direction> }
-  claim is_playable(@steps, @plan)
+// The route is the old hand's way through it, with a direction for each step.
+pub type Tune { pub readonly steps: List<Step>, pub readonly route: List<Direction> }
+  claim is_playable(@steps, @route)
 
-// The plan offers every note, and never brings the bellows to either limit.
-pub spec fn is_playable(steps: [Step], plan: [Direction]) -> Bool {
-  plan.size == steps.size
-    and (every i in 0..steps.size { offers(plan[i], steps[i].pitch) })
-    and (every i in 0..=steps.size { 0 < air_after(plan[..i]) < capacity })
+// The route offers every note, and never brings the bellows to either limit.
+pub spec fn is_playable(steps: [Step], route: [Direction]) -> Bool {
+  route.size == steps.size
+    and (every i in 0..steps.size { offers(route[i], steps[i].pitch) })
+    and (every i in 0..=steps.size { 0 < air_after(route[..i]) < capacity })
 }
 
-pub spec fn air_after(plan: [Direction]) -> Int {
-  starting_air + ticks_per_step * (plan.count(it => it == :pull) - plan.count(it => it == :push))
+pub spec fn air_after(route: [Direction]) -> Int {
+  starting_air + ticks_per_step * (route.count(it => it == :pull) - route.count(it => it == :push))
 }
 
-// Where the plan has the bellows at any tick, including those inside a step.
-pub spec fn planned_air(tune: Tune, tick: Int) -> Int {
+// Where the route has the bellows at any tick, including those inside a step.
+pub spec fn route_air(tune: Tune, tick: Int) -> Int {
   step = tick / ticks_per_step
   into_step = tick % ticks_per_step
-  air_after(tune.plan[..step]) + if tune.plan.get(step) == :pull { into_step } else { -into_step }
+  air_after(tune.route[..step]) + if tune.route.get(step) == :pull { into_step } else { -into_step }
 }
 
-// A plan is only checked between its steps, but that's enough for every tick.
-pub proof fn plan_has_room(tune: Tune, tick: Int) {
+// A route is only checked between its steps, but that's enough for every tick.
+pub proof fn route_has_room(tune: Tune, tick: Int) {
   require 0 <= tick < tune.steps.size * ticks_per_step
 
   spec step = tick / ticks_per_step
-  spec change = if tune.plan[step] == :pull { 1 } else { -1 }
-  claim 0 < planned_air(tune, tick) < capacity
-  claim planned_air(tune, tick + 1) == planned_air(tune, tick) + change
+  spec change = if tune.route[step] == :pull { 1 } else { -1 }
+  claim 0 < route_air(tune, tick) < capacity
+  claim route_air(tune, tick + 1) == route_air(tune, tick) + change
 }
 
-pub fn Tune.checked(steps: [Step], plan: [Direction]) -> Tune? {
-  claim (result is not none) == is_playable(steps, plan)
-  claim if result is some(tune) { tune.steps == steps and tune.plan == plan }
+pub fn Tune.checked(steps: [Step], route: [Direction]) -> Tune? {
+  claim (result is not none) == is_playable(steps, route)
+  claim if result is some(tune) { tune.steps == steps and tune.route == route }
 
-  if plan.size != steps.size { return none }
+  if route.size != steps.size { return none }
   var air = starting_air
-  for i, direction in plan {
+  for i, direction in route {
     air += if direction == :pull { ticks_per_step } else { -ticks_per_step }
     if not offers(direction, steps[i].pitch) or air <= 0 or air >= capacity { return none }
   }
 
-  Tune { steps, plan }
+  Tune { steps, route }
 }
 
 pub fn Tune.ticks(self) -> Int { @steps.size * ticks_per_step }

@@ -4,13 +4,13 @@ fn is_accepted(letters: Str, arrows: Str) -> Bool {
   Tune.checked(melody(letters), strokes(arrows)) is not none
 }
 
-test "a plan has to offer every note" {
+test "a route has to offer every note" {
   expect is_accepted("DAAG", "vv^^")
   expect not is_accepted("DAAG", "vvvv")
   expect not is_accepted("DAAG", "vv^")
 }
 
-test "a plan may not so much as touch a limit" {
+test "a route may not so much as touch a limit" {
   expect is_accepted("DDDDDD", "vvvvvv") and is_accepted("GGGGGG", "^^^^^^")
   expect not is_accepted("DDDDDDD", "vvvvvvv") and not is_accepted("GGGGGGG", "^^^^^^^")
 }
