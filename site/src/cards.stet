@@ -3,12 +3,12 @@ import icons { Icon }
 
 import ./bellows { pints }
 import ./chooser { Chooser }
-import ./gig { Star }
 import ./performance { Ending }
 import ./place { Stage }
 import ./practice { Practice }
 import ./session
 import ./setlist
+import ./stars { Star }
 import ./touches
 
 pub view Card() {
@@ -121,7 +121,7 @@ view Lesson() {
   </Notice>
 }
 
-table headline(ending: Ending, stars: Int) -> Str {
+table headline(ending: Ending, star_count: Int) -> Str {
   :flooded  | _ => "The water reached the reeds"
   :deserted | _ => "The last dancer went home"
   :finished | 3 => "They’ll talk of it for years"
@@ -136,13 +136,13 @@ table advice(ending: Ending) -> Str {
 }
 
 view Result(ending: Ending) {
-  live stars = session.current.stars(session.performance)
+  live earned = stars.earned(session.current, session.performance)
 
   <Notice aria-label="Result">
-    <h2 role="status">{headline(ending, @stars.size)}</h2>
+    <h2 role="status">{headline(ending, @earned.size)}</h2>
     if ending == :finished {
       <ul class="goals">
-        for star in Star.all { <Goal star={star} is_earned={@stars.has(star)}/> }
+        for star in Star.all { <Goal star={star} is_earned={@earned.has(star)}/> }
       </ul>
     } else {
       <p>{advice(ending)}</p>
@@ -183,11 +183,11 @@ view Goal(star: Star, is_earned: Bool) {
         }
         :melody => {
           <b>"{session.performance.right_notes()} of {@gig.notes.size} notes right"</b>
-          <small>"{@gig.notes_for_star()} earns the star"</small>
+          <small>"{stars.notes_needed(@gig)} earns the star"</small>
         }
         :water => {
           <b>"{pints(session.performance.pumped)} pints pumped"</b>
-          <small>"{@gig.pints_for_star()} earns the star"</small>
+          <small>"{stars.pints_needed(@gig)} earns the star"</small>
         }
       }
     </div>

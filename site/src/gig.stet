@@ -1,11 +1,11 @@
 // Everything about one dance that's settled before it's played.
 import random
 
-import ./bellows { drops_per_pint, pints, ticks_per_step }
+import ./bellows { drops_per_pint }
 import ./cellar { brim, starting_depth }
-import ./chart { Direction }
 import ./composer
 import ./dance { Dance }
+import ./leeway
 import ./mode { Mode }
 import ./performance { Performance, rehearse }
 import ./planner
@@ -16,9 +16,6 @@ pub const last_number = 99_999
 
 // A tune that yields less than this has too few long strokes to be any fun.
 const least_drops_per_step = drops_per_pint * 5 / 4
-
-// How early or late a good player may be.
-const leeway_micros = 60_000
 
 // A dance and a number always give the same gig, so a link can name one.
 pub type Number = Int where 1 <= it <= last_number
@@ -48,64 +45,50 @@ pub type Gig {
   claim @old_hand.silent_ticks == 0 and every verdict in @old_hand.verdicts { verdict == :right }
 
   // It can be finished without perfect timing too.
-  claim has_leeway(@old_hand, @dance)
+  claim leeway.check(@old_hand, @dance) == :enough
 
-// Whether the route still reaches the end if every press and release is a little early, or late.
-fn has_leeway(old_hand: Performance, dance: Dance) -> Bool {
-  has_leeway_in_turns(old_hand, dance) and has_leeway_at_start(old_hand, dance)
-}
-
-// This player takes up the first stroke during the count-in, and so begins it on time.
-fn has_leeway_in_turns(old_hand: Performance, dance: Dance) -> Bool {
-  opening = old_hand.tune.route[0]
-  finishes_with_lag(old_hand, dance, -leeway_micros, opening)
-    and finishes_with_lag(old_hand, dance, leeway_micros, opening)
-}
-
-// This one holds nothing during the count-in, and is late with the first press too.
-fn has_leeway_at_start(old_hand: Performance, dance: Dance) -> Bool {
-  finishes_with_lag(old_hand, dance, leeway_micros, :pull)
-}
-
-// The bellows go the `opening` way until the player takes up the route.
-fn finishes_with_lag(old_hand: Performance, dance: Dance, micros: Int, opening: Direction) -> Bool {
-  route = old_hand.tune.route
-
-  // A turn counts for the whole of the tick that it's made in.
-  lag = micros.floor_div(dance.tick_micros)
-  var trial = Performance(old_hand.tune, old_hand.leak)
-  while trial.ending() is none {
-    step = (trial.tick - lag).floor_div(ticks_per_step)
-    trial.play(if step < 0 { opening } else { route[min(step, route.size - 1)] })
-  }
-
-  trial.ending() == :finished
-}
-
+// Drafts tunes until one is worth playing and passes rule 5. Every draft comes from the number's
+// own stream, so a change to which drafts pass changes the tune that a link names.
 pub fn Gig.new(dance: Dance, number: Number) -> Gig {
   var rng = random.stream(number, Int(dance))
   title = titles.make_up(edit rng)
   mode = composer.pick(edit rng, Mode.all)
   loop {
-    tune = composer.compose(dance, mode, edit rng)
-    best = rehearse(tune, 0).pumped
-    leak = (brim - starting_depth + best * dance.demand / 100) / tune.ticks()
-    if best < least_drops_per_step * tune.steps.size or leak <= 0 { continue }
-
-    // If a tune's long strokes all come late, even its route may be flooded before it reaches them,
-    // and another is drafted. But if only a late first press floods it, the leak is eased by as
-    // little as will do, since another draft would change the melody that a link names.
-    for eased in reverse 1..=leak {
-      old_hand = rehearse(tune, eased)
-      if old_hand.ending() != :finished or not has_leeway_in_turns(old_hand, dance) { break }
-      if has_leeway_at_start(old_hand, dance) {
-        return Gig { dance, number, title, mode, notes: tune.notes(), old_hand }
-      }
+    if audition(composer.compose(dance, mode, edit rng), dance) is some(old_hand) {
+      return Gig { dance, number, title, mode, notes: old_hand.tune.notes(), old_hand }
     }
   }
 }
 
-// The same tune played twice as one dance. Some tunes have no route that lasts that long.
+// The old hand's playing of a draft, with the leak that it's to have, or none if it won't do.
+fn audition(tune: Tune, dance: Dance) -> Performance? {
+  lifted = rehearse(tune, 0).pumped
+  if lifted < least_drops_per_step * tune.steps.size { return none }
+
+  for leak in reverse 1..=usual_leak(tune, dance, lifted) {
+    old_hand = rehearse(tune, leak)
+    match leeway.check(old_hand, dance) {
+      :enough => return old_hand
+      // The tune is kept, and its leak is eased a drop at a time, so by as little as will do.
+      :only_after_first_press => {}
+      // If a tune's long strokes all come late, even its route may flood before it reaches them.
+      :too_little => return none
+    }
+  }
+
+  none
+}
+
+// Over the whole tune, the sea fills the room that's left in the cellar, and also brings back the
+// dance's share of what the route lifts. So a player has to lift about that share to finish.
+fn usual_leak(tune: Tune, dance: Dance, lifted: Int) -> Int {
+  room = brim - starting_depth
+  share = lifted * dance.demand / 100
+  (room + share) / tune.ticks()
+}
+
+// The same tune played twice as one dance, or none if neither of the two routes that are tried
+// passes rule 5. A few such tunes, like reel no. 8712, do have some other route that would.
 pub fn Gig.twice_through(self) -> Gig? {
   claim if result is some(twice) {
     twice.is_twice
@@ -124,7 +107,7 @@ pub fn Gig.twice_through(self) -> Gig? {
   for heeded in [0, @old_hand.leak] {
     tune = try Tune.checked(steps, try planner.best_route(steps, leak: heeded))
     old_hand = rehearse(tune, @old_hand.leak)
-    if old_hand.ending() == :finished and has_leeway(old_hand, @dance) {
+    if leeway.check(old_hand, @dance) == :enough {
       return Gig { ..self, is_twice: true, notes: tune.notes(), old_hand }
     }
   }
@@ -143,30 +126,3 @@ pub fn Gig.begin(self) -> Performance {
 }
 
 pub fn Gig.bar_count(self) -> Int { @old_hand.tune.steps.size / @dance.bar }
-
-pub type Star = finish | melody | water
-
-// The second star takes 95% of the notes.
-pub fn Gig.notes_for_star(self) -> Int { (@notes.size * 95).ceil_div(100) }
-
-// The third takes 90% of the old hand's whole pints, rounded down to a whole pint.
-pub fn Gig.pints_for_star(self) -> Int { pints(@old_hand.pumped) * 90 / 100 }
-
-pub fn Gig.stars(self, performance: Performance) -> List<Star> {
-  spec is_finished = performance.ending() == :finished
-  spec right_notes = performance.verdicts.count(verdict => verdict == :right)
-  spec own_pints = performance.pumped / drops_per_pint
-  spec old_hands_pints = @old_hand.pumped / drops_per_pint
-  claim result.has(:finish) == is_finished
-  claim result.has(:melody) == (is_finished and right_notes * 100 >= @notes.size * 95)
-
-  // The rounding forgives a player who is short of 90% by less than a pint.
-  claim result.has(:water) == (is_finished and (own_pints + 1) * 100 > old_hands_pints * 90)
-
-  if performance.ending() != :finished { return [] }
-  Star.all.filter(star => match star {
-    :finish => true
-    :melody => performance.right_notes() >= @notes_for_star()
-    :water => pints(performance.pumped) >= @pints_for_star()
-  })
-}

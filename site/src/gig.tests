@@ -1,6 +1,7 @@
-import ./bellows { ticks_per_step }
-import ./chart { needed_direction }
+import ./bellows { pints, ticks_per_step }
+import ./chart { Direction, needed_direction }
 import ./performance { Ending }
+import ./stars { Star }
 
 fn play_through(gig: Gig, choose: fn(Performance) -> Direction) -> Performance {
   var performance = gig.begin()
@@ -29,7 +30,7 @@ test "any number gives a gig whose route earns every star" (dance: Dance, number
   set_time_limit(120s)
   gig = Gig(dance, number)
   performance = play_through(gig, it => it.route_direction())
-  expect gig.stars(performance) == Star.all
+  expect stars.earned(gig, performance) == Star.all
   expect performance.right_notes() == gig.notes.size
 }
 
@@ -41,19 +42,19 @@ fn with_lag(gig: Gig, ms: Int) -> Performance {
 
 test "following the route 60 ms early or late still earns every star" {
   gig = Gig(each(Dance.all), each(1..=4))
-  expect gig.stars(with_lag(gig, each(-60, 60))) == Star.all
+  expect stars.earned(gig, with_lag(gig, each(-60, 60))) == Star.all
 }
 
 test "a number whose first draft only just outlasts the flood can still be played 60 ms late" {
   (dance, number) = each((Dance.reel, 3306), (Dance.jig, 3804), (Dance.polka, 42856))
   gig = Gig(dance, number)
-  expect gig.stars(with_lag(gig, 60)) == Star.all
+  expect stars.earned(gig, with_lag(gig, 60)) == Star.all
 }
 
 test "doing nothing, or jiggling the bellows, loses" {
   gig = Gig(each(Dance.all), each(1..=4))
-  expect gig.stars(play_through(gig, _ => :pull)).is_empty()
-  expect gig.stars(play_through(gig, it => alternate(it, 1))).is_empty()
+  expect stars.earned(gig, play_through(gig, _ => :pull)).is_empty()
+  expect stars.earned(gig, play_through(gig, it => alternate(it, 1))).is_empty()
 }
 
 fn endings(dance: Dance, choose: fn(Performance) -> Direction) -> List<Ending?> {
@@ -78,11 +79,12 @@ test "the stars for notes and for water are earned apart" {
     if it.tick % 1500 == 0 { it.route_direction().reversed() } else { it.route_direction() }
   })
 
-  expect gig.stars(twitchy) == [:finish, :melody]
+  expect stars.earned(gig, twitchy) == [:finish, :melody]
 
   // The route played a step late lifts as much, but it spoils too many notes.
   route = gig.old_hand.tune.route
-  expect gig.stars(play_through(gig, it => route[max(0, it.step() - 1)])) == [:finish, :water]
+  expect stars.earned(gig, play_through(gig, it => route[max(0, it.step() - 1)]))
+    == [:finish, :water]
 }
 
 // Follows the route, but goes the other way at these ticks.
@@ -97,10 +99,10 @@ test "90% of 526 pints is rounded down, so 473 earn the star for water and 472 d
   expect pints(gig.old_hand.pumped) == 526
 
   enough = with_twitches(gig, [900, 1500])
-  expect pints(enough.pumped) == 473 and gig.stars(enough) == Star.all
+  expect pints(enough.pumped) == 473 and stars.earned(gig, enough) == Star.all
 
   too_little = with_twitches(gig, [900, 1400])
-  expect pints(too_little.pumped) == 472 and gig.stars(too_little) == [:finish, :melody]
+  expect pints(too_little.pumped) == 472 and stars.earned(gig, too_little) == [:finish, :melody]
 }
 
 fn twice(dance: Dance, number: Number) -> Gig {
@@ -117,7 +119,7 @@ test "twice through has every note again, and a route that earns every star" (
   length = once.old_hand.tune.steps.size
   expect gig.notes == once.notes + once.notes.map(it => Note { ..it, start: it.start + length })
   expect gig.bar_count() == 2 * once.bar_count()
-  for ms in [-60, 0, 60] { expect gig.stars(with_lag(gig, ms)) == Star.all }
+  for ms in [-60, 0, 60] { expect stars.earned(gig, with_lag(gig, ms)) == Star.all }
 }
 
 test "the tunes that are offered first can all be played twice" {
@@ -128,7 +130,7 @@ test "the tunes that are offered first can all be played twice" {
 test "the stars for twice through go by both times" {
   gig = twice(:waltz, 5)
   expect (gig.notes.size, pints(gig.old_hand.pumped)) == (196, 1154)
-  expect (gig.notes_for_star(), gig.pints_for_star()) == (187, 1038)
+  expect (stars.notes_needed(gig), stars.pints_needed(gig)) == (187, 1038)
 }
 
 test "a tune isn't played twice if it would run out of air, flood, or flood a late player" {
@@ -140,8 +142,8 @@ test "a tune is still played twice if only a more careful route outlasts the flo
   gig = twice(:reel, each(263, 1311))
   steps = gig.old_hand.tune.steps
   greedy = Tune.checked(steps, planner.best_route(steps) else []) else panic("it has a route")
-  expect not has_leeway(rehearse(greedy, gig.old_hand.leak), :reel)
-  for ms in [-60, 0, 60] { expect gig.stars(with_lag(gig, ms)) == Star.all }
+  expect leeway.check(rehearse(greedy, gig.old_hand.leak), :reel) == :too_little
+  for ms in [-60, 0, 60] { expect stars.earned(gig, with_lag(gig, ms)) == Star.all }
 }
 
 // The player starts with nothing held, and makes each of the route's presses and releases this many
@@ -170,7 +172,7 @@ test "a route that only just outlasts the flood earns every star with its first 
   gig = Gig(dance, number)
   expect gig.title == title and pints(gig.old_hand.pumped) == lifted
   late = by_hand(gig.old_hand, dance, 60)
-  expect late.right_notes() == notes and gig.stars(late) == Star.all
+  expect late.right_notes() == notes and stars.earned(gig, late) == Star.all
 }
 
 test "a leak is eased by as little as will do, and stays eased twice through" {
@@ -214,7 +216,7 @@ test "whatever passes the check of the flood can be finished by hand, up to 60 m
   var old_hand = (if is_twice { once.twice_through() else once } else { once }).old_hand
   for rise in [64, 32, 16, 8, 4, 2, 1] {
     harder = rehearse(old_hand.tune, old_hand.leak + rise)
-    if harder.ending() == :finished and has_leeway(harder, dance) { old_hand = harder }
+    if leeway.check(harder, dance) == :enough { old_hand = harder }
   }
 
   for ms in [-60, between, 60] { expect by_hand(old_hand, dance, ms).ending() == :finished }

@@ -11,6 +11,7 @@ import ./place { Place, Player, SetAside, Stage }
 import ./practice { Practice, Speed }
 import ./saved
 import ./speaker { Speaker }
+import ./stars
 import ./suggestion
 
 pub var current = link.in_address().deal()
@@ -176,7 +177,7 @@ fn end_lap(time: F64) {
 fn end_dance(ending: Ending, time: F64) {
   band.finish(ending, time)
   if @player == :you {
-    saved.note_stars(@current.dance, @current.stars(@performance).size)
+    saved.note_stars(@current.dance, stars.earned(@current, @performance).size)
   }
 
   @place = :ending(@player)
