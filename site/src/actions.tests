@@ -1,8 +1,9 @@
 // The Twice through switch, and the dance that it makes.
 import test_tabs { BrowserTab, css, wait }
 
-import ./driving {
-  Earpiece, choice, choose_bars, count_in, gauges, has_no_stars, last_lap, numbers, open, play,
+import ./page_helpers {
+  Earpiece, choice, choose_bars, count_in, gauges, has_no_stars, is_playing, last_lap,
+  melody_onsets, numbers, open, play,
 }
 import ./speaker { Speaker }
 
@@ -81,7 +82,7 @@ test "the route twice over is one dance, with no break at the join" {
 
   // That makes 103.68 seconds, less one step.
   play(tab, route[6..191])
-  expect tab.count(css(".is-playing")) == 1
+  expect is_playing(tab)
   play(tab, route[191..])
   expect tab.count(css(".is-ending")) == 1
   wait(2s)
@@ -94,11 +95,11 @@ test "the route twice over is one dance, with no break at the join" {
   expect effects.filter(effect => effect != :stomp) == [:count, :count, :count, :applause]
 
   // Every note is struck again, 192 steps later.
-  onsets = Speaker.press.calls.filter(it => it.args.hand == :right and not it.args.reeds.is_empty())
+  onsets = melody_onsets()
   expect onsets.size == 196
   for i in 0..98 {
-    expect onsets[i + 98].args.reeds == onsets[i].args.reeds
-    expect (onsets[i + 98].args.time - onsets[i].args.time - 51_840.0).abs() < 0.01
+    expect onsets[i + 98].reeds == onsets[i].reeds
+    expect (onsets[i + 98].time - onsets[i].time - 51_840.0).abs() < 0.01
   }
 
   tab.click("On to the march")

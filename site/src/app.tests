@@ -1,8 +1,8 @@
-import test_tabs { BrowserTab, becomes_true, css, open_tab, wait }
+import test_tabs { BrowserTab, becomes_true, css, wait }
 
-import ./driving {
-  Earpiece, waltz_route, by_turns, catch_up, choose_bars, count_in, gauges, open, open_phone,
-  open_waltz, play,
+import ./page_helpers {
+  Earpiece, by_turns, catch_up, choose_bars, count_in, gauges, is_playing, open, open_phone,
+  open_waltz, play, waltz_route,
 }
 
 with test_tabs, Speaker = Earpiece {}
@@ -14,7 +14,7 @@ test "the count-in counts down, and nothing leaks until it's over" {
   for count in ["3", "2", "1"] {
     wait(270ms)
     expect tab.texts(css(".count-in")) == [count]
-    expect tab.texts(css(".gauges dd")) == ["50%", "8 of 8", "0", "0 of 0"]
+    expect gauges(tab) == ["50%", "8 of 8", "0", "0 of 0"]
     wait(270ms)
   }
 
@@ -28,7 +28,7 @@ test "the gauges add up a stretch with one wrong note and one long stroke" {
   play(tab, "vvv^^^^^^^^^")
 
   // Nine steps lift 64,980 drops, while 66,240 leak in. The seventh note is the last to have ended.
-  expect tab.texts(css(".gauges dd")) == ["50%", "7 of 8", "18", "6 of 7"]
+  expect gauges(tab) == ["50%", "7 of 8", "18", "6 of 7"]
 
   // That was 12 of the tune's 192 steps.
   expect (tab.attribute(css(".progress"), "style") else "").contains("width: 6%")
@@ -66,9 +66,7 @@ test "no dance follows the reel, so its result leads on to none" {
   ]
 
   tab = open("/?dance=reel&tune=11")
-  tab.click("Play")
-  catch_up(tab)
-  wait(186ms * 8 + 1ms)
+  count_in(tab, step: 186ms, steps: 8)
   play(tab, by_turns("v", lengths), step: 186ms)
   wait(2s)
   expect tab.texts(css(".earned b"))
@@ -96,15 +94,11 @@ test "reel no. 117's chalk marks earn three stars with every press and release 6
     12, 12, 4, 4, 10, 7, 7, 9, 11, 12, 4, 4, 10, 7, 9, 2,
   ]
 
-  tab = open_tab("/?dance=reel&tune=117")
-  tab.set_frame_rate(10)
+  tab = open("/?dance=reel&tune=117")
   tab.click("Play")
   catch_up(tab)
   wait(186ms * 8 + 60ms)
-  for i, length in lengths {
-    play(tab, (if i % 2 == 0 { "v" } else { "^" }).repeat(length), step: 186ms)
-  }
-
+  play(tab, by_turns("v", lengths), step: 186ms)
   wait(2s)
   expect gauges(tab)[3] == "236 of 236" and tab.is_visible("They’ll talk of it for years")
 }
@@ -126,7 +120,7 @@ test "doing nothing empties the floor, and playing again starts afresh" {
   expect tab.is_visible("The last dancer went home")
   expect tab.texts(css(".urgent dd")) == ["0 of 8"]
   tab.click("Play it again")
-  expect tab.texts(css(".gauges dd")) == ["50%", "8 of 8", "0", "0 of 0"]
+  expect gauges(tab) == ["50%", "8 of 8", "0", "0 of 0"]
 }
 
 test "the right notes aren't enough if every stroke is broken" {
@@ -144,7 +138,7 @@ test "the right notes aren't enough if every stroke is broken" {
   // 360,000 drops at 92 a tick take just over 65 steps.
   wait(2s)
   expect tab.is_visible("The water reached the reeds")
-  expect tab.texts(css(".gauges dd"))[..3] == ["100%", "8 of 8", "0"]
+  expect gauges(tab)[..3] == ["100%", "8 of 8", "0"]
 }
 
 test "a key that's still held when the dance ends doesn't start it again" {
@@ -195,7 +189,7 @@ test "lifting a thumb that was on the pad when the result came up leaves the res
   expect gauges(tab)[2..] == ["8", "2 of 10"] and tab.is_visible("Practise")
 
   tab.tap("Play it again")
-  expect tab.count(css(".is-playing")) == 1 and gauges(tab)[3] == "0 of 0"
+  expect is_playing(tab) and gauges(tab)[3] == "0 of 0"
 }
 
 const upright_phones: List<(Int, Int)> = [(320, 480), (360, 560), (390, 664), (430, 740)]
@@ -214,7 +208,7 @@ test "on any phone, the whole roll is in view during a dance, and no button cove
       expect not tab.bounding_boxes(css(".actions button")).any(box => box.overlaps(gauge))
     }
 
-    if tab.count(css(".is-playing")) == 0 { continue }
+    if not is_playing(tab) { continue }
     roll = tab.bounding_box(css(".roll"))
     expect roll.y >= 0.0 and roll.y + roll.height <= F64(height)
     expect not tab.overflows_horizontally(css("html"))

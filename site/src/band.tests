@@ -1,6 +1,6 @@
 import test_tabs { wait }
 
-import ./driving { Earpiece, waltz_route, count_in, open_waltz, play }
+import ./page_helpers { Earpiece, count_in, melody_onsets, open_waltz, play, waltz_route }
 import ./speaker { Hand }
 
 with test_tabs, Speaker = Earpiece {}
@@ -82,9 +82,8 @@ test "notes are timed by the tune and not by the frames" {
   tab = open_waltz()
   count_in(tab)
   play(tab, "^^^^^^")
-  onsets = Speaker.press.calls.filter(it => it.args.hand == :right and not it.args.reeds.is_empty())
-  expect onsets.map(it => (it.args.time - onsets[0].args.time).round())
-    == [0.0, 540.0, 810.0, 1080.0]
+  onsets = melody_onsets()
+  expect onsets.map(it => (it.time - onsets[0].time).round()) == [0.0, 540.0, 810.0, 1080.0]
 }
 
 test "everything falls silent at a limit, and on a pause" {

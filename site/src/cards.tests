@@ -1,6 +1,6 @@
 import test_tabs { BrowserTab, css, wait }
 
-import ./driving { Earpiece, choose_bars, open_phone }
+import ./page_helpers { Earpiece, choose_bars, open_phone }
 import ./speaker { Speaker }
 
 with test_tabs, Speaker = Earpiece {}

@@ -1,7 +1,7 @@
 import test_tabs { css, wait }
 
-import ./driving {
-  Earpiece, waltz_route, choice, choose_bars, count_in, is_pushing, open_waltz, play,
+import ./page_helpers {
+  Earpiece, choice, choose_bars, count_in, is_pushing, open_waltz, play, waltz_route,
 }
 import ./speaker { Speaker }
 

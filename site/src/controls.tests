@@ -1,6 +1,6 @@
 import test_tabs { BoundingBox, BrowserTab, css, wait }
 
-import ./driving { count_in, is_pushing, numbers, open_waltz, play, wait_steps }
+import ./page_helpers { count_in, is_pushing, numbers, open_waltz, play, wait_steps }
 
 with test_tabs
 

@@ -1,6 +1,6 @@
 import test_tabs { css, wait }
 
-import ./driving { Earpiece, count_in, open_waltz }
+import ./page_helpers { Earpiece, count_in, open_waltz }
 import ./speaker { Speaker }
 
 with test_tabs, Speaker = Earpiece {}

@@ -1,11 +1,11 @@
 import test_tabs { BrowserTab, css, wait }
 
-import ./driving { Earpiece, count_in, is_pushing, numbers, open_waltz, wait_steps }
+import ./page_helpers {
+  Earpiece, count_in, is_playing, is_pushing, numbers, open_waltz, wait_steps,
+}
 import ./speaker { Speaker }
 
 with test_tabs, Speaker = Earpiece {}
-
-fn is_playing(tab: BrowserTab) -> Bool { tab.count(css(".is-playing")) == 1 }
 
 test "a key that's held right through a pause is still pushing after it" {
   tab = open_waltz()

@@ -1,6 +1,8 @@
 import test_tabs { css, open_tab, wait }
 
-import ./driving { Earpiece, waltz_route, count_in, open_waltz, play }
+import ./page_helpers {
+  Earpiece, count_in, dances_with_stars, gauges, open_waltz, play, waltz_route,
+}
 import ./speaker { Speaker }
 
 with test_tabs, Speaker = Earpiece {}
@@ -16,7 +18,7 @@ test "choosing a dance abandons the one that's being played" {
   play(tab, "vvv")
   tab.click(css("[role=tab]", showing: "Jig"))
   expect tab.texts(css(".gauges p")) == ["Jig no. 111, in B minor"]
-  expect tab.is_visible("Play") and tab.texts(css(".gauges dd"))[3] == "0 of 0"
+  expect tab.is_visible("Play") and gauges(tab)[3] == "0 of 0"
 }
 
 test "a new tune's link opens the same tune for somebody else" {
@@ -43,7 +45,7 @@ test "stars outlast a reload and a worse try, and lead on to the next dance" {
   expect not tab.is_visible("On to the march")
   tab.reload()
   expect tab.texts(css(".stars b")).join(",").starts_with("★★★")
-  expect tab.count(css("[aria-label='0 of 3 stars']")) == 4
+  expect dances_with_stars(tab, 0) == 4
 
   count_in(tab)
   play(tab, waltz_route)

@@ -2,7 +2,7 @@ import ./bellows { pints }
 import ./cellar { brim }
 import ./dance { Dance }
 import ./gig { Number }
-import ./helpers { strokes }
+import ./tune_helpers { strokes }
 import ./performance { Stroke }
 
 fn waltz_bars(first: Int, last: Int) -> Passage { Passage(Gig(:waltz, 2), Bars { first, last }) }

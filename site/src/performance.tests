@@ -1,5 +1,5 @@
 import ./bellows { stroke_yield }
-import ./helpers { strokes, tune_of }
+import ./tune_helpers { strokes, tune_of }
 
 fn played(tune: Tune, arrows: Str, leak: Size = 0) -> Performance {
   var performance = Performance(tune, leak)

@@ -1,5 +1,5 @@
 import ./bellows { Bellows }
-import ./helpers { melody, strokes }
+import ./tune_helpers { melody, strokes }
 import ./tune { Tune }
 
 test "it pulls on the free notes to make room for a long push" {

@@ -1,9 +1,10 @@
-import test_tabs { BrowserTab, css, open_tab, wait }
+import test_tabs { BrowserTab, css, wait }
 
 import ./dance { Dance }
-import ./driving {
-  Earpiece, waltz_route, catch_up, choice, choose_bars, count_in, gauges, is_pushing, last_lap,
-  numbers, open, open_waltz, play, wait_steps,
+import ./page_helpers {
+  Earpiece, catch_up, choice, choose_bars, count_in, dances_with_stars, gauges, has_no_stars,
+  is_playing, is_pushing, last_lap, melody_onsets, numbers, open, open_waltz, play, wait_steps,
+  waltz_route,
 }
 import ./gig { Gig }
 import ./speaker { Speaker }
@@ -45,15 +46,14 @@ test "a slower speed stretches the count-in and the notes, and keeps the pitches
   play(tab, bars_5_to_8, step: step)
   wait(200ms)
   expect last_lap(tab) == "Lap 1: 13 of 13 notes 73 pints, old hand 73"
-  onsets = Speaker.press.calls.filter(it => it.args.hand == :right and not it.args.reeds.is_empty())
-  expect onsets.flat_map(it => it.args.reeds)
-    == [74, 71, 74, 76, 76, 73, 73, 71, 73, 69, 71, 66, 69]
+  onsets = melody_onsets()
+  expect onsets.flat_map(it => it.reeds) == [74, 71, 74, 76, 76, 73, 73, 71, 73, 69, 71, 66, 69]
 
   // In steps from the first count. The last count is the next lap's first.
   counts = Speaker.make.calls.filter(it => it.args.effect == :count).map(it => it.args.time)
   expect counts.map(time => (time - counts[0]).round())
     == [0, 2, 4, 30].map(steps => F64(steps * step.ms()))
-  expect onsets.map(it => (it.args.time - counts[0]).round())
+  expect onsets.map(it => (it.time - counts[0]).round())
     == [6, 8, 9, 10, 12, 15, 16, 18, 20, 22, 23, 24, 28].map(steps => F64(steps * step.ms()))
 }
 
@@ -113,9 +113,9 @@ test "a flawless lap of the whole tune earns no stars" {
   expect last_lap(tab) == "Lap 1: 96 of 96 notes 394 pints, old hand 394"
   expect Speaker.make.calls.all(call => call.args.effect is :count | :stomp)
   tab.click("Stop practising")
-  expect tab.count(css("[aria-label='0 of 3 stars']")) == 5
+  expect has_no_stars(tab)
   tab.reload()
-  expect tab.count(css("[aria-label='0 of 3 stars']")) == 5
+  expect has_no_stars(tab)
 }
 
 test "stopping, another dance and another tune each end practice" {
@@ -176,7 +176,7 @@ test "after a slow, paused and restarted practice, Play is the whole tune at ful
   wait(2s)
   expect tab.texts(css(".earned b"))
     == ["Played to the end", "96 of 96 notes right", "394 pints pumped"]
-  expect tab.count(css("[aria-label='3 of 3 stars']")) == 1
+  expect dances_with_stars(tab, 3) == 1
 }
 
 test "changing the bars or the speed in a pause begins again at lap 1" {
@@ -210,7 +210,7 @@ test "Escape carries on even from a field, and the keys then work the bellows" {
   tab.focus("Speed")
   tab.press("escape")
   tab.key_down("down")
-  expect tab.count(css(".is-playing")) == 1 and is_pushing(tab)
+  expect is_playing(tab) and is_pushing(tab)
 }
 
 test "the old hand plays one lap at the chosen speed, and then the choice comes back" {
@@ -301,7 +301,7 @@ test "wherever practice is left, no stars are saved and the next dance plays as 
   if stage == :watching { tab.click("Stop watching") }
   if stage == :watched { wait(5s) }
   tab.click("Stop practising")
-  expect tab.count(css("[aria-label='0 of 3 stars']")) == 5
+  expect has_no_stars(tab)
 
   // app.tests works out these figures, for a page that has just been opened.
   count_in(tab)
@@ -315,8 +315,7 @@ test "the old hand gets through the whole of the longest tunes, on time" {
   set_time_limit(3m)
   (dance, bars, step) = each((Dance.polka, 64, 234ms), (Dance.reel, 32, 186ms))
   gig = Gig(dance, 1)
-  tab = open_tab("/?dance={dance.name}&tune=1")
-  tab.set_frame_rate(5)
+  tab = open("/?dance={dance.name}&tune=1", frame_rate: 5)
   choose_bars(tab, 1, bars)
   tab.click("Watch the old hand")
   wait(step * (8 + 255))

@@ -1,8 +1,8 @@
-import test_tabs { BrowserTab, css, open_tab, wait }
+import test_tabs { BrowserTab, css, wait }
 
-import ./driving {
-  Earpiece, waltz_route, count_in, gauges, has_no_stars, is_pushing, numbers, open, open_waltz,
-  play,
+import ./page_helpers {
+  Earpiece, count_in, dances_with_stars, gauges, has_no_stars, is_pushing, numbers, open,
+  open_waltz, play, waltz_route,
 }
 import ./speaker { Speaker }
 
@@ -39,8 +39,7 @@ test "each bar's number is under its bar, and none runs into the next" {
     ("dance=polka&times=2", 128, 8),
   )
   (width, height) = each((320, 480), (568, 280), (1366, 768))
-  tab = open_tab("/?{query}")
-  tab.set_frame_rate(4)
+  tab = open("/?{query}", frame_rate: 4)
   tab.resize(width, height)
   tab.click("Play")
   wait(12s)
@@ -65,8 +64,8 @@ test "the old hand plays every note whatever is pressed, and earns the player no
   expect not is_pushing(tab)
   tab.key_up("space")
   wait(53s)
-  expect tab.texts(css(".gauges dd"))[1..] == ["8 of 8", "394", "96 of 96"]
-  expect tab.count(css("[aria-label='0 of 3 stars']")) == 5
+  expect gauges(tab)[1..] == ["8 of 8", "394", "96 of 96"]
+  expect has_no_stars(tab)
 
   count_in(tab, "Your turn")
   wait(8s)
@@ -115,7 +114,7 @@ test "the player can take over from the old hand, from the top" {
   wait(3s)
   tab.click("Stop watching")
   count_in(tab)
-  expect not is_pushing(tab) and tab.texts(css(".gauges dd"))[3] == "0 of 0"
+  expect not is_pushing(tab) and gauges(tab)[3] == "0 of 0"
 }
 
 test "chalk marks trace the old hand's strokes, and are remembered" {
@@ -136,5 +135,5 @@ test "chalk marks cost no star" {
   play(tab, waltz_route)
   wait(2s)
   expect tab.count(css(".goals .earned")) == 3
-  expect tab.count(css("[aria-label='3 of 3 stars']")) == 1
+  expect dances_with_stars(tab, 3) == 1
 }

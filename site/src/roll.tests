@@ -1,6 +1,6 @@
 import test_tabs { css, wait }
 
-import ./driving { Earpiece, choose_bars, count_in, numbers, open_waltz, play }
+import ./page_helpers { Earpiece, choose_bars, count_in, numbers, open_waltz, play }
 import ./speaker { Speaker }
 
 with test_tabs, Speaker = Earpiece {}

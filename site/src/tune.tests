@@ -1,4 +1,4 @@
-import ./helpers { melody, strokes, tune_of }
+import ./tune_helpers { melody, strokes, tune_of }
 
 fn is_accepted(letters: Str, arrows: Str) -> Bool {
   Tune.checked(melody(letters), strokes(arrows)) is not none

@@ -1,4 +1,4 @@
-// Helpers for playing the page.
+// Helpers for the tests that open the page: ways to play it, and to read what it shows and sounds.
 import test_tabs { BrowserTab, css, open_blank_tab, open_tab, wait }
 
 import ./speaker { Effect, Hand, Speaker }
@@ -14,9 +14,10 @@ pub Earpiece is Speaker {
   fn pour(self, _gush: F64) {}
 }
 
-pub fn open(address: Str) -> BrowserTab {
+// With so few frames, a whole dance is quick to test.
+pub fn open(address: Str, frame_rate: Int = 10) -> BrowserTab {
   tab = open_tab(address)
-  tab.set_frame_rate(10)
+  tab.set_frame_rate(frame_rate)
   tab
 }
 
@@ -43,10 +44,10 @@ pub const waltz_route =
 pub fn wait_steps(steps: Int) { wait(270ms * steps) }
 
 // Presses a button that starts the count-in, and waits for the first note.
-pub fn count_in(tab: BrowserTab, button: Str = "Play", step: Duration = 270ms) {
+pub fn count_in(tab: BrowserTab, button: Str = "Play", step: Duration = 270ms, steps: Int = 6) {
   tab.click(button)
   catch_up(tab)
-  wait(step * 6 + 1ms)
+  wait(step * steps + 1ms)
 }
 
 // Plays a step for each arrow, where "v" is a push and "^" is a pull, and then lets go.
@@ -76,6 +77,8 @@ pub fn by_turns(first: Str, lengths: [Int]) -> Text {
 // Any key event brings the game up to the present, without waiting for the next frame.
 pub fn catch_up(tab: BrowserTab) { tab.press("space") }
 
+pub fn is_playing(tab: BrowserTab) -> Bool { tab.count(css(".is-playing")) == 1 }
+
 pub fn is_pushing(tab: BrowserTab) -> Bool { tab.count(css(".bead.push")) == 1 }
 
 // The numbers in an attribute, such as a path or a transform, rounded.
@@ -102,4 +105,18 @@ pub fn gauges(tab: BrowserTab) -> List<Text> { tab.texts(css(".gauges dd")) }
 
 pub fn last_lap(tab: BrowserTab) -> Text { tab.texts(css(".last-lap span")).join(" ") }
 
-pub fn has_no_stars(tab: BrowserTab) -> Bool { tab.count(css("[aria-label='0 of 3 stars']")) == 5 }
+// How many of the five dances show this many stars.
+pub fn dances_with_stars(tab: BrowserTab, stars: Int) -> Int {
+  tab.count(css("[aria-label='{stars} of 3 stars']"))
+}
+
+pub fn has_no_stars(tab: BrowserTab) -> Bool { dances_with_stars(tab, 0) == 5 }
+
+pub data Onset { reeds: List<Int>, time: F64 }
+
+// The start of each melody note that has been sent to the speaker.
+pub fn melody_onsets() -> List<Onset> {
+  Speaker.press.calls
+    .filter(call => call.args.hand == :right and not call.args.reeds.is_empty())
+    .map(call => Onset { reeds: call.args.reeds, time: call.args.time })
+}

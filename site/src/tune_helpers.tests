@@ -1,3 +1,4 @@
+// Helpers for the tests of the rules, which write out short tunes and open no page.
 import ./chart { Direction, Pitch }
 import ./tune { Step, Tune }
 
