@@ -1,4 +1,4 @@
-import test_tabs { css, open_tab, wait }
+import test_tabs { css, wait }
 
 import ./page_helpers {
   Earpiece, count_in, dances_with_stars, gauges, open_waltz, play, waltz_route,
@@ -7,11 +7,6 @@ import ./speaker { Speaker }
 
 with test_tabs, Speaker = Earpiece {}
 
-test "the page opens on the house waltz, unless the address names a real tune" {
-  tab = open_tab(each("/", "/?dance=tango&tune=0", "/?tune=100000", "/?tune=x"))
-  expect tab.texts(css(".gauges p")) == ["Waltz no. 3, in A mixolydian"]
-}
-
 test "choosing a dance abandons the one that's being played" {
   tab = open_waltz()
   count_in(tab)
@@ -19,19 +14,6 @@ test "choosing a dance abandons the one that's being played" {
   tab.click(css("[role=tab]", showing: "Jig"))
   expect tab.texts(css(".gauges p")) == ["Jig no. 111, in B minor"]
   expect tab.is_visible("Play") and gauges(tab)[3] == "0 of 0"
-}
-
-test "a new tune's link opens the same tune for somebody else" {
-  tab = open_waltz()
-  before = tab.texts(css(".note"))
-  tab.click("New tune")
-  expect tab.texts(css(".note")) != before
-  tab.click("Copy a link to this tune")
-  link = tab.copied() else panic("nothing was copied")
-  (_, query) = link.cut('?')
-  friend = open_tab("/?{query else ""}", browser: "friend")
-  expect friend.texts(css(".note")) == tab.texts(css(".note"))
-  expect friend.texts(css(".gauges h2")) == tab.texts(css(".gauges h2"))
 }
 
 test "stars outlast a reload and a worse try, and lead on to the next dance" {

@@ -1,9 +1,25 @@
-import test_tabs { BrowserTab, css, wait }
+import test_tabs { BrowserTab, becomes_true, css, wait }
 
-import ./page_helpers { Earpiece, choose_bars, open_phone }
+import ./page_helpers { Earpiece, choose_bars, gauges, is_playing, open_phone }
 import ./speaker { Speaker }
 
 with test_tabs, Speaker = Earpiece {}
+
+test "lifting a thumb that was on the pad when the result came up leaves the result alone" {
+  set_time_limit(3m)
+  tab = open_phone(390, 664, address: "/?dance=waltz&tune=5")
+  tab.tap("Play")
+  pad = tab.bounding_box(css(".legend"))
+  tab.finger_down(css(".legend"), pad.width * each(0.15, 0.5, 0.85), pad.height - 12.0)
+  expect becomes_true(20s, () => tab.is_visible("The last dancer went home"))
+  tab.finger_up()
+  wait(1s)
+  expect tab.is_visible("The last dancer went home") and tab.is_visible(css(".review"))
+  expect gauges(tab)[2..] == ["8", "2 of 10"] and tab.is_visible("Practise")
+
+  tab.tap("Play it again")
+  expect is_playing(tab) and gauges(tab)[3] == "0 of 0"
+}
 
 // The ways for a card to come up without a touch.
 type Arrival = losing | pausing | stopping | lap_ending | lesson_ending
