@@ -1,3 +1,4 @@
+// The keys, the mouse and touch on a page with its real sound, so these all run in Chromium.
 import test_tabs { BoundingBox, BrowserTab, css, wait }
 
 import ./page_helpers { count_in, is_pushing, numbers, open_waltz, play, wait_steps }

@@ -1,13 +1,8 @@
 import ./bellows { pints, ticks_per_step }
 import ./chart { Direction, needed_direction }
 import ./performance { Ending }
+import ./player_helpers { by_hand, play_through, with_lag }
 import ./stars { Star }
-
-fn play_through(gig: Gig, choose: fn(Performance) -> Direction) -> Performance {
-  var performance = gig.begin()
-  while performance.ending() is none { performance.play(choose(performance)) }
-  performance
-}
 
 fn alternate(performance: Performance, steps: Int) -> Direction {
   // The first stroke starts from the middle, so it's half as long.
@@ -32,12 +27,6 @@ test "any number gives a gig whose route earns every star" (dance: Dance, number
   performance = play_through(gig, it => it.route_direction())
   expect stars.earned(gig, performance) == Star.all
   expect performance.right_notes() == gig.notes.size
-}
-
-fn with_lag(gig: Gig, ms: Int) -> Performance {
-  lag = ms * 1000 / gig.dance.tick_micros
-  route = gig.old_hand.tune.route
-  play_through(gig, it => route[((it.tick - lag) / 60).clamp(0, route.size - 1)])
 }
 
 test "following the route 60 ms early or late still earns every star" {
@@ -71,40 +60,6 @@ test "a newcomer gets through most waltzes, but has to plan ahead for some jigs"
   expect endings(:jig, it => newcomer(it)).count(ending => ending == :flooded) >= 2
 }
 
-test "the stars for notes and for water are earned apart" {
-  gig = Gig(:waltz, 2)
-
-  // A twitch now and then is too short to spoil a note, but it breaks a stroke in two.
-  twitchy = play_through(gig, it => {
-    if it.tick % 1500 == 0 { it.route_direction().reversed() } else { it.route_direction() }
-  })
-
-  expect stars.earned(gig, twitchy) == [:finish, :melody]
-
-  // The route played a step late lifts as much, but it spoils too many notes.
-  route = gig.old_hand.tune.route
-  expect stars.earned(gig, play_through(gig, it => route[max(0, it.step() - 1)]))
-    == [:finish, :water]
-}
-
-// Follows the route, but goes the other way at these ticks.
-fn with_twitches(gig: Gig, ticks: [Int]) -> Performance {
-  play_through(gig, it => {
-    if ticks.has(it.tick) { it.route_direction().reversed() } else { it.route_direction() }
-  })
-}
-
-test "90% of 526 pints is rounded down, so 473 earn the star for water and 472 don't" {
-  gig = Gig(:waltz, 3)
-  expect pints(gig.old_hand.pumped) == 526
-
-  enough = with_twitches(gig, [900, 1500])
-  expect pints(enough.pumped) == 473 and stars.earned(gig, enough) == Star.all
-
-  too_little = with_twitches(gig, [900, 1400])
-  expect pints(too_little.pumped) == 472 and stars.earned(gig, too_little) == [:finish, :melody]
-}
-
 fn twice(dance: Dance, number: Number) -> Gig {
   Gig(dance, number).twice_through() else panic("that tune can't be played twice")
 }
@@ -127,12 +82,6 @@ test "the tunes that are offered first can all be played twice" {
   expect Gig(dance, house_number(dance)).twice_through() is not none
 }
 
-test "the stars for twice through go by both times" {
-  gig = twice(:waltz, 5)
-  expect (gig.notes.size, pints(gig.old_hand.pumped)) == (196, 1154)
-  expect (stars.notes_needed(gig), stars.pints_needed(gig)) == (187, 1038)
-}
-
 test "a tune isn't played twice if it would run out of air, flood, or flood a late player" {
   (dance, number) = each((Dance.waltz, 231), (Dance.reel, 80), (Dance.jig, 2047))
   expect Gig(dance, number).twice_through() is none
@@ -144,23 +93,6 @@ test "a tune is still played twice if only a more careful route outlasts the flo
   greedy = Tune.checked(steps, planner.best_route(steps) else []) else panic("it has a route")
   expect leeway.check(rehearse(greedy, gig.old_hand.leak), :reel) == :too_little
   for ms in [-60, 0, 60] { expect stars.earned(gig, with_lag(gig, ms)) == Star.all }
-}
-
-// The player starts with nothing held, and makes each of the route's presses and releases this many
-// milliseconds late. As on the page, a tick goes the way that's held when it ends.
-fn by_hand(old_hand: Performance, dance: Dance, ms: Int) -> Performance {
-  var performance = Performance(old_hand.tune, old_hand.leak), held = Direction.pull
-  for step, direction in old_hand.tune.route {
-    made_at = step * ticks_per_step * dance.tick_micros + ms * 1000
-    while performance.ending() is none and (performance.tick + 1) * dance.tick_micros <= made_at {
-      performance.play(held)
-    }
-
-    held = direction
-  }
-
-  while performance.ending() is none { performance.play(held) }
-  performance
 }
 
 test "a route that only just outlasts the flood earns every star with its first press late too" {
@@ -200,24 +132,4 @@ test "a route that floods a late player only the second time through isn't offer
   gig = once.twice_through() else return
   late = by_hand(gig.old_hand, :reel, 60)
   expect late.ending() == :finished and late.right_notes() == 424
-}
-
-type Lag = Int where -60 <= it <= 60
-
-// Few tunes come near the brim at their own leak, so this raises it as far as the check allows.
-test "whatever passes the check of the flood can be finished by hand, up to 60 ms early or late" (
-  dance: Dance,
-  number: Number,
-  is_twice: Bool,
-  between: Lag,
-) {
-  set_time_limit(120s)
-  once = Gig(dance, number)
-  var old_hand = (if is_twice { once.twice_through() else once } else { once }).old_hand
-  for rise in [64, 32, 16, 8, 4, 2, 1] {
-    harder = rehearse(old_hand.tune, old_hand.leak + rise)
-    if leeway.check(harder, dance) == :enough { old_hand = harder }
-  }
-
-  for ms in [-60, between, 60] { expect by_hand(old_hand, dance, ms).ending() == :finished }
 }

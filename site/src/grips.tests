@@ -1,3 +1,4 @@
+// When a grip is taken, and how long it lasts. test/input.mjs has the cases that need open lists.
 import test_tabs { BrowserTab, css, wait }
 
 import ./page_helpers {
