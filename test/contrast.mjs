@@ -4,22 +4,25 @@ import assert from "node:assert/strict"
 import { test } from "node:test"
 
 import { withPage } from "./support/chromium.mjs"
-import { installFrames } from "./support/frames.mjs"
+import { range } from "./support/range.mjs"
+import { installStage } from "./support/stage.mjs"
+import { address, at, route, turn } from "./support/waltz.mjs"
 
-// These play every note of waltz no. 2, but lift too little for the third star.
-const strokes =
-  "vv^^^^^^^^vv^^vv^^vvvvvvvvvvvv^^^^^^^^^^vvvvvvvvvv^^^^^^^^^^^^vv^^vvvvvvvvvvvv^^^^^vvvvv" +
-  "^^^^^^^^^^^^vvvvvvvvv^^^^^vvvv^^^^^^^^vvvvvvvvvv^^vvvv^^^^^^^^vvvvvv^^^^^vvvvvvv" +
-  "^^^^^^v^^^^^vvvvvv^vvvvv"
+// With its last two strokes broken, the route plays every note but misses the third star.
+const arrows = route.slice(0, 168) + "^^^^^^v^^^^^vvvvvv^vvvvv"
 
-// This runs in the page. The count-in takes six steps, and the game needs two frames to each.
-async function playWaltz({ setTime, settle, drawFrame, button, make }, strokes) {
-  while (!button("Play")) await drawFrame()
+// The game needs two frames to a step, so there's a move for each half step from the count-in on.
+const halfSteps = range(-11, 2 * arrows.length + 3).map(halves => halves / 2)
+const moves = halfSteps.map(step => turn(arrows[Math.floor(step)], at(step)))
+
+// This runs in the page.
+async function playWaltz({ setTime, settle, drawFrame, button, make, waitForPlay }, moves) {
+  await waitForPlay()
   await make({ click: "Play" })
-  for (let step = -6; step <= strokes.length + 1; step += 0.5) {
-    const at = (6 + step) * 0.27 + (step > -6 ? 0.001 : 0)
-    setTime(at)
-    await make({ at, [strokes[Math.floor(step)] === "v" ? "keydown" : "keyup"]: " " })
+  await drawFrame()
+  for (const move of moves) {
+    setTime(move.at)
+    await make(move)
     await drawFrame()
   }
 
@@ -54,13 +57,13 @@ async function readStars(png, scale) {
 
 const scale = 3
 const setup = `
-  window.stage = (${installFrames})()
+  window.stage = (${installStage})()
   localStorage.setItem("bilge-accordion.record", '{"stars":{"reel":3,"march":1}}')
 `
 
 for (const theme of ["light", "dark"]) {
   test(`in a ${theme} theme, just the earned stars are solid, whichever dance is chosen`, () =>
-    withPage(process.env.SITE, "/?dance=waltz&tune=2", setup, async page => {
+    withPage(process.env.SITE, address, setup, async page => {
       const size = { width: 800, height: 600, deviceScaleFactor: scale, mobile: false }
       const features = [
         { name: "forced-colors", value: "active" },
@@ -76,7 +79,7 @@ for (const theme of ["light", "dark"]) {
         return page.evaluate(`(${readStars})("${data}", ${scale})`)
       }
 
-      await page.evaluate(`(${playWaltz})(stage, "${strokes}")`)
+      await page.evaluate(`(${playWaltz})(stage, ${JSON.stringify(moves)})`)
       const row = ["★★☆", "★☆☆", "☆☆☆", "☆☆☆", "★★★"]
       assert.deepEqual(await stars(), [...row, "★", "★", "☆"])
       for (const dance of [1, 2, 3, 4]) {

@@ -58,27 +58,42 @@ test("letting go of the left button pulls at once, with the right still down", (
     assert(!(await player.isPushing()))
   }))
 
+// What's holding the bellows can't be used on the list too, so `busyFor` has the uses that need it.
 const holders = {
-  "Space": [player => player.keyDown("Space"), player => player.keyUp("Space")],
-  "the down arrow": [player => player.keyDown("ArrowDown"), player => player.keyUp("ArrowDown")],
-  "the mouse": [
-    player => player.moveTo(".score").then(() => player.mouseDown()),
-    player => player.mouseUp(),
-  ],
+  "Space": {
+    hold: player => player.keyDown("Space"),
+    letGo: player => player.keyUp("Space"),
+    busyFor: ["Space"],
+  },
+  "the down arrow": {
+    hold: player => player.keyDown("ArrowDown"),
+    letGo: player => player.keyUp("ArrowDown"),
+    busyFor: ["ArrowDown", "Alt+ArrowDown"],
+  },
+  "the mouse": {
+    hold: player => player.moveTo(".score").then(() => player.mouseDown()),
+    letGo: player => player.mouseUp(),
+    busyFor: ["click"],
+  },
 }
 
 const listKeys = "Space Enter F4 Alt+ArrowDown Alt+ArrowUp ArrowDown ArrowUp End Shift+Tab".split(" ")
+const listUses = ["click", "tap", ...listKeys]
 
-for (const [holder, [hold, letGo]] of Object.entries(holders)) {
+function useList(player, use) {
+  if (use === "click") return player.click(speedList)
+  if (use === "tap") return player.tap(speedList)
+  return player.press(use)
+}
+
+for (const [holder, { hold, letGo, busyFor }] of Object.entries(holders)) {
   test(`whatever is done to a list, ${holder} pushes just while it's held`, () =>
     play(waltz, async player => {
       await startPractising(player)
-      for (const use of ["click", "tap", ...listKeys]) {
-        // What's being held can't be used on the list too.
-        if (use.endsWith({ "the mouse": "click", "the down arrow": "ArrowDown" }[holder] ?? holder)) continue
+      for (const use of listUses.filter(use => !busyFor.includes(use))) {
         await hold(player)
         await player.press("Escape", "Shift+Tab")
-        await (use in player ? player[use](speedList) : player.press(use))
+        await useList(player, use)
         await player.drawn()
 
         const isOpen = await player.has("select:open")

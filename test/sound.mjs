@@ -3,11 +3,13 @@
 import assert from "node:assert/strict"
 import { test } from "node:test"
 
-import { Spectrum, best, hertz, loudness, range } from "./support/ear.mjs"
+import { Spectrum, best, hertz, loudness } from "./support/ear.mjs"
+import { range } from "./support/range.mjs"
 import { record } from "./support/recorder.mjs"
+import { address, at, route, strokes, turn } from "./support/waltz.mjs"
 
-// Waltz no. 2, with a word for each step. A dash holds the note before it.
-const address = "/?dance=waltz&tune=2"
+// Waltz no. 2, with a word for each step. A dash holds the note before it. It's written out so that
+// the sound is checked against something other than the game's own notes.
 const melody = `
   B5 - G5 E5 C#5 - | G4 - - C#5 B4 - | G4 - E5 - C#5 B4 | A4 - D5 - E5 -
   D5 - B4 D5 E5 - | E5 - - C#5 C#5 - | B4 - C#5 - A4 B4 | F#4 - - - A4 -
@@ -21,12 +23,6 @@ const melody = `
   .match(/[A-G]#?\d|-/g)
   .map((_, step, words) => words.slice(0, step + 1).findLast(word => word !== "-"))
 
-// A push is written "v", and a pull "^".
-const bestStrokes =
-  "vv^^^^^^^^vv^^vv^^vvvvvvvvvvvv^^^^^^^^^^vvvvvvvvvv^^^^^^^^^^^^vv^^vvvvvvvvvvvv^^^^^vvvvv" +
-  "^^^^^^^^^^^^vvvvvvvvv^^^^^vvvv^^^^^^^^vvvvvvvvvv^^vvvv^^^^^^^^vvvvvv^^^^^vvvvvvv" +
-  "^^^^^^^^^^^^vvvvvvvvvvvv"
-
 // The left hand's reeds on each step of a bar.
 const oomPahPah = (bass, chord) => [[bass], [bass], chord, [], chord, []]
 const leftHand = {
@@ -34,11 +30,6 @@ const leftHand = {
   "^": oomPahPah("E2", ["E3", "G3", "B3"]),
 }
 
-// When a step begins, in seconds after Play. The count-in takes six.
-const at = step => (6 + step) * 0.27
-
-const turn = (arrow, time) => ({ at: time + 0.001, [arrow === "v" ? "keydown" : "keyup"]: " " })
-const strokes = arrows => [...arrows].map((arrow, step) => turn(arrow, at(step)))
 const play = (steps, moves, frameRate) => record({ address, seconds: at(steps), moves, frameRate })
 
 // Checks that just these reeds sound during a step, and that they're in tune. At their loudest
@@ -92,11 +83,11 @@ function assertNoise(sound, from, to, level) {
   assert(!hasPitch(sound, from, to), `from ${from} s to ${to} s, there's a pitch`)
 }
 
-const wholeTune = await play(208, strokes(bestStrokes))
+const wholeTune = await play(208, strokes(route))
 
 test("each step of a whole tune sounds its note and its bass or chord, and no other pitch", () => {
   assert.equal(melody.length, 192)
-  melody.forEach((note, step) => assertReeds(wholeTune, step, note, bestStrokes[step]))
+  melody.forEach((note, step) => assertReeds(wholeTune, step, note, route[step]))
 })
 
 test("a waltz in B minor sounds the other two chords, and the highest and lowest notes", async () => {
@@ -115,10 +106,10 @@ test("a waltz in B minor sounds the other two chords, and the highest and lowest
 test("a lap at half speed has the same pitches, and only the count-in follows it", async () => {
   // These are bars 5 to 8, which are steps 24 to 47.
   const slowAt = step => 2 * at(step - 24)
-  const moves = range(24, 48).map(step => turn(bestStrokes[step], slowAt(step)))
+  const moves = range(24, 48).map(step => turn(route[step], slowAt(step)))
   const sound = await record({ address, seconds: slowAt(56), moves, practice: [5, 8, "half"] })
   for (const step of range(24, 48)) {
-    assertReeds(sound, step, melody[step], bestStrokes[step], leftHand, slowAt(step))
+    assertReeds(sound, step, melody[step], route[step], leftHand, slowAt(step))
   }
 
   // Applause would fill the gap between the second and third counts.
@@ -128,7 +119,7 @@ test("a lap at half speed has the same pitches, and only the count-in follows it
 })
 
 test("twice through, the tune goes straight on from its last bar to its first", async () => {
-  const arrows = bestStrokes + "^^^^^^^^^^"
+  const arrows = route + "^^^^^^^^^^"
   const moves = strokes(arrows)
   const sound = await record({ address: `${address}&times=2`, seconds: at(203), moves })
   for (const step of range(186, 202)) assertReeds(sound, step, melody[step % 192], arrows[step])
@@ -190,8 +181,8 @@ test("the applause is noise, and nothing sounds after it", () => {
 
 test("the wave that ends a flooded dance is noise, and nothing sounds after it", async () => {
   // A twitch at the end of every step keeps the notes but lifts nothing, so step 65 is the last.
-  const twitches = range(0, 66).map(i => turn(bestStrokes[i] === "v" ? "^" : "v", at(i + 1) - 0.01))
-  const sound = await play(80, [...strokes(bestStrokes.slice(0, 66)), ...twitches])
+  const twitches = range(0, 66).map(i => turn(route[i] === "v" ? "^" : "v", at(i + 1) - 0.01))
+  const sound = await play(80, [...strokes(route.slice(0, 66)), ...twitches])
   assertNoise(sound, at(70), at(72), -80)
   assertQuieter(sound, at(78), at(79), -100)
 })

@@ -4,7 +4,7 @@ import assert from "node:assert/strict"
 import { test } from "node:test"
 
 import { dice } from "./support/dice.mjs"
-import { range } from "./support/ear.mjs"
+import { range } from "./support/range.mjs"
 import { frameRate, timeNotes } from "./support/stopwatch.mjs"
 
 // The reel is the quickest dance. This one is over in 49.1 seconds, unless it has to wait.

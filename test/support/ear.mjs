@@ -1,4 +1,5 @@
 // Measures a recording. Times are in seconds, and levels are in decibels below full scale.
+import { range } from "./range.mjs"
 import { sampleRate } from "./recorder.mjs"
 
 const letters = ["C", "C#", "D", "D#", "E", "F", "F#", "G", "G#", "A", "A#", "B"]
@@ -8,8 +9,6 @@ export function hertz(note, cents = 0) {
   const aboveA4 = letters.indexOf(note.slice(0, -1)) - 9 + 12 * (note.at(-1) - 4)
   return 440 * 2 ** (aboveA4 / 12 + cents / 1200)
 }
-
-export const range = (from, to) => Array.from({ length: to - from }, (_, i) => from + i)
 
 const decibels = amplitude => 20 * Math.log10(amplitude + 1e-10)
 const mean = numbers => numbers.reduce((sum, number) => sum + number, 0) / numbers.length

@@ -2,28 +2,25 @@
 // an audio context that renders to memory, and frames that follow that context's clock. So the
 // sound doesn't depend on how fast or how busy the machine is.
 import { runInPage } from "./chromium.mjs"
-import { installFrames } from "./frames.mjs"
+import { installStage } from "./stage.mjs"
 
 export const sampleRate = 48_000
 
 // Each move is `{ at, click }`, `{ at, keydown }` or `{ at, keyup }`, in seconds after the start. That's
 // Play, unless `practice` has a value for each field in the choice of bars.
 export async function record({ address, seconds, moves = [], frameRate = 60, practice }) {
-  const setup = `(${installRecorder})((${installFrames})(), ${sampleRate}, ${seconds}, ${frameRate})`
+  const setup = `(${installRecorder})((${installStage})(), ${sampleRate}, ${seconds}, ${frameRate})`
   const call = `record(...${JSON.stringify([moves.toSorted((a, b) => a.at - b.at), practice])})`
   const base64 = await runInPage(process.env.SITE, address, setup, call)
   return new Float32Array(new Uint8Array(Buffer.from(base64, "base64")).buffer)
 }
 
 // This runs in the page, so it can't use anything else in this file.
-function installRecorder(frames, sampleRate, seconds, frameRate) {
-  const { setTime, settle, drawFrame, button, make } = frames
+function installRecorder(stage, sampleRate, seconds, frameRate) {
+  const { setTime, settle, drawFrame, make, openUnseen, standInForAudio } = stage
   const context = new OfflineAudioContext(1, Math.ceil(seconds * sampleRate), sampleRate)
   const render = context.resume.bind(context)
-  context.resume = async () => {}
-  window.AudioContext = function () {
-    return context
-  }
+  standInForAudio(context)
 
   async function startPractising(values) {
     await make({ click: "Practise" })
@@ -38,10 +35,7 @@ function installRecorder(frames, sampleRate, seconds, frameRate) {
   }
 
   window.record = async (moves, practice) => {
-    while (!button("Play")) await drawFrame()
-
-    // Painting the inn would take most of the time.
-    document.body.style.display = "none"
+    await openUnseen()
     await (practice ? startPractising(practice) : make({ click: "Play" }))
 
     let rendered

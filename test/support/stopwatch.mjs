@@ -1,7 +1,7 @@
 // Times the melody while the old hand plays, on a page whose frames may be dropped and whose audio
 // clock may be slow to start. Nothing is rendered, so it's much quicker than a recording.
 import { runInPage } from "./chromium.mjs"
-import { installFrames } from "./frames.mjs"
+import { installStage } from "./stage.mjs"
 
 export const frameRate = 60
 
@@ -10,22 +10,19 @@ export const frameRate = 60
 // stands still until `audioStart`, and then moves a `buffer` at a time.
 export function timeNotes({ address, seconds, dropped = [], moves = [], audioStart = 0, buffer }) {
   const options = { seconds, frameRate, dropped, moves, audioStart, buffer }
-  const setup = `(${installStopwatch})((${installFrames})(), ${JSON.stringify(options)})`
+  const setup = `(${installStopwatch})((${installStage})(), ${JSON.stringify(options)})`
   return runInPage(process.env.SITE, address, setup, "timeNotes()")
 }
 
 // This runs in the page, so it can't use anything else in this file.
-function installStopwatch({ setTime, drawFrame, button, make }, options) {
+function installStopwatch({ setTime, drawFrame, make, openUnseen, standInForAudio }, options) {
   const { seconds, frameRate, dropped, moves, audioStart, buffer = 128 / 48_000 } = options
   const context = new OfflineAudioContext(1, 128, 48_000)
   const audioTime = () => Math.max(0, performance.now() / 1000 - audioStart)
   Object.defineProperty(context, "currentTime", {
     get: () => Math.round(audioTime() / buffer) * buffer,
   })
-  context.resume = async () => {}
-  window.AudioContext = function () {
-    return context
-  }
+  standInForAudio(context)
 
   // A melody note is known by its flatter reed. What's set for the past happens at once.
   const notes = new Map()
@@ -40,10 +37,7 @@ function installStopwatch({ setTime, drawFrame, button, make }, options) {
   }
 
   window.timeNotes = async () => {
-    while (!button("Play")) await drawFrame()
-
-    // Painting the inn would take most of the time.
-    document.body.style.display = "none"
+    await openUnseen()
     await make({ click: "Watch the old hand" })
     for (let frame = 0; frame / frameRate < seconds; frame++) {
       if (dropped.includes(frame)) continue

@@ -1,7 +1,7 @@
-// Takes over a page's clock and frames, so that a test says when each frame and each move comes.
+// Takes over a page's clock, frames and audio, so that a test says when each frame and move comes.
 
 // This runs in the page, so it can't use anything else in this file. Times are in seconds.
-export function installFrames() {
+export function installStage() {
   let now = 0
   let lastRequest = 0
   const requests = new Map()
@@ -39,5 +39,24 @@ export function installFrames() {
     await settle()
   }
 
-  return { setTime: time => (now = time), settle, drawFrame, button, make }
+  async function waitForPlay() {
+    while (!button("Play")) await drawFrame()
+  }
+
+  // For a test that only listens, where painting the inn would take most of the time.
+  async function openUnseen() {
+    await waitForPlay()
+    document.body.style.display = "none"
+  }
+
+  // The page is given this offline context when it asks for a real one, and can't start it.
+  function standInForAudio(context) {
+    context.resume = async () => {}
+    window.AudioContext = function () {
+      return context
+    }
+  }
+
+  const setTime = time => (now = time)
+  return { setTime, settle, drawFrame, button, make, waitForPlay, openUnseen, standInForAudio }
 }
