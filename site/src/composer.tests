@@ -3,7 +3,10 @@ fn composed(dance: Dance, mode: Mode, seed: Int) -> Tune {
   compose(dance, mode, edit rng)
 }
 
-test "every rhythm fills its dance's cell" (dance: Dance) {
+// So no note crosses a bar line, and a passage has only whole notes, whatever the tune.
+test "every rhythm fills its dance's cell, and the cells fill a bar" {
+  dance = each(Dance.all)
+  expect dance.bar % dance.cell == 0
   for rhythm in dance.rhythms() + [long_note(dance.cell)] {
     expect rhythm.bytes.sum(digit => Int(digit - '0')) == dance.cell
   }

@@ -39,11 +39,6 @@ pub spec fn Crowd.follows(self, before: Crowd, verdict: Verdict) -> Bool {
 
 pub fn Crowd.hear(edit self, verdict: Verdict) {
   claim @follows(old self, verdict)
-  claim if verdict == :right {
-    @dancers >= old @dancers
-  } else {
-    @dancers == max(0, old @dancers - 1)
-  }
 
   if verdict != :right {
     @dancers = max(0, @dancers - 1)

@@ -6,13 +6,13 @@ import ./bellows { ticks_per_step }
 // - `beat`, `cell` and `bar` are lengths in steps, and `counts` is the beats in the count-in.
 // - `easing` is the percentage of chord changes that are led by a note that goes either way.
 // - `demand` is the percentage of the best route's water that it takes to stay ahead of the sea.
-pub table Dance | title: Str | meter: Str | tick_micros: Int | beat: Int | cell: Int | bar: Int
-    | counts: Int | easing: Int | demand: Int {
-  waltz | "Waltz" | "3/4" | 4500 | 2 | 6 | 6 | 3 | 100 | 50
-  march | "March" | "4/4" | 4500 | 2 | 4 | 8 | 4 | 100 | 60
-  polka | "Polka" | "2/4" | 3900 | 2 | 4 | 4 | 4 | 85  | 68
-  jig   | "Jig"   | "6/8" | 3600 | 3 | 3 | 6 | 4 | 70  | 72
-  reel  | "Reel"  | "4/4" | 3100 | 2 | 4 | 8 | 4 | 55  | 82
+pub table Dance | title: Str | tick_micros: Int | beat: Int | cell: Int | bar: Int | counts: Int
+    | easing: Int | demand: Int {
+  waltz | "Waltz" | 4500 | 2 | 6 | 6 | 3 | 100 | 50
+  march | "March" | 4500 | 2 | 4 | 8 | 4 | 100 | 60
+  polka | "Polka" | 3900 | 2 | 4 | 4 | 4 | 85  | 68
+  jig   | "Jig"   | 3600 | 3 | 3 | 6 | 4 | 70  | 72
+  reel  | "Reel"  | 3100 | 2 | 4 | 8 | 4 | 55  | 82
 }
 
 // The ways to fill a cell. Each digit is a note's length in steps.

@@ -96,15 +96,6 @@ test "any passage goes as it does in the whole tune" (
   expect passage.old_hand.right_notes() == bar_of.count(bar => bars.first <= bar <= bars.last)
 }
 
-// So a passage has only whole notes, whatever the tune.
-test "every rhythm fills its cell, and the cells fill a bar" {
-  dance = each(Dance.all)
-  expect dance.bar % dance.cell == 0
-  for rhythm in dance.rhythms() {
-    expect rhythm.bytes.sum(digit => Int(digit - '0')) == dance.cell
-  }
-}
-
 test "no note crosses a bar line" {
   gig = Gig(each(Dance.all), each(1..=4))
   expect gig.notes.all(note => note.start % gig.dance.bar + note.length <= gig.dance.bar)

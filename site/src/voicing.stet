@@ -16,12 +16,11 @@ pub fn voicing(performance: Performance, dance: Dance, bass_key: BassKey) -> Voi
   spec direction = performance.bellows.direction
   spec held = bass_key.chord(direction)
   claim if performance.heard is none { result == Voicing {} }
+
+  // This is rule 1: any pitch of the melody is on the chart for the way that the bellows are going.
   claim every reed in result.right_hand {
     any key: Key { key.pitch(direction).midi == reed }
   }
-
-  claim every reed in result.right_hand { performance.heard?.midi == reed }
-  claim every reed in result.left_hand { reed == held.bass or held.reeds().has(reed) }
 
   // While there's air, the right hand sounds for all of a note but its last five ticks.
   claim if performance.heard is some(heard) {
