@@ -12,7 +12,7 @@ type Grip = key(Text) | pointer(Int)
 
 var grips: List<Grip> = []
 
-// Each change is timed by its event, so that a turn lands when it was made and not at a frame.
+// Each change comes with its time, so that a turn lands when it was made and not at a frame.
 fn change_to(next: List<Grip>, time: F64) {
   @grips = next
   session.steer(if next.is_empty() { :pull } else { :push }, time)
